@@ -1,0 +1,17 @@
+# Notes
+
+## Open questions about the spec
+- **Is -2^63 "too large to represent"?** It fits in 64 bits, but 2^63 doesn't, so cable that was
+  hauled back by that much could never be paid out again. The package refuses it, which makes
+  results run from -(2^63 - 1) to 2^63 - 1.
+
+## Rules that must always hold
+1. However I split my pulses among calls, the metres that I get add up to all the pulses converted
+   at once and rounded down. That's toward minus infinity, even when I've hauled back past zero.
+2. If I pay out some pulses and haul the same number back, in either order, I get my metres back
+   and the scaler is exactly as it was.
+3. A reading is refused only if its result is too large to represent, and a refused reading changes
+   nothing.
+4. A scaler that I save and resume carries on as if it had never stopped, and I can't resume one
+   from numbers that no scaler could have had.
+5. No reading crashes my program, hangs it or allocates memory.
