@@ -1,0 +1,97 @@
+import big { Integer }
+
+const largest = Int.max_value()
+const smallest = Int.min_value()
+
+test "a fraction is carried until it makes a whole unit" {
+  var metres = Scaler.new(3, 8)
+  expect metres.scale(2) == 0 and metres.remainder == 6
+  expect metres.scale(1) == 1 and metres.remainder == 1
+  expect metres.scale(0) == 0 and metres.remainder == 1
+  expect metres.scale(5) == 2 and metres.remainder == 0
+}
+
+test "hauling back past zero rounds down, and not toward zero" {
+  var metres = Scaler.new(3, 8)
+  expect metres.scale(-1) == -1 and metres.remainder == 5
+  expect metres.scale(-1) == 0 and metres.remainder == 2
+  expect metres.scale(2) == 1 and metres == Scaler.new(3, 8)
+}
+
+test "a negative numerator counts the other way" {
+  var metres = Scaler.new(-3, 8)
+  expect metres.scale(1) == -1 and metres.scale(-9) == 4
+}
+
+test "a denominator has to be positive" {
+  expect Scaler.new(1, each(0, -1, smallest)) fails :denominator_not_positive
+}
+
+test "a product may need more than 64 bits if the result doesn't" {
+  var scaler = Scaler.new(largest - 1, largest)
+  expect scaler.scale(largest) == largest - 1 and scaler.remainder == 0
+}
+
+test "the carried remainder can be what makes a result too large" {
+  // This count times 3/2 is half a unit short of 2^63.
+  count = 6_148_914_691_236_517_205
+  var scaler = Scaler.new(3, 2)
+  expect scaler.scale(count) == largest and scaler.remainder == 1
+
+  before = scaler
+  expect scaler.scale(count) fails TooLarge {}
+  expect scaler == before
+  expect scaler.scale(-count) == -largest and scaler.remainder == 0
+}
+
+test "a result of -2^63 is refused, since it couldn't be undone" {
+  var scaler = Scaler.new(2, 1)
+  expect scaler.scale(smallest / 2) fails TooLarge {}
+  expect scaler.scale(smallest / 2 + 1) == smallest + 2
+}
+
+// The model has no remainder. It keeps every pulse in a big integer, and converts them all at once.
+fn converted(pulses: Integer, numerator: Int, denominator: Int) -> Integer {
+  division = pulses.mul_int(numerator).div_rem_floor(Integer.from_int(denominator))
+  (division else panic("the denominator is 0")).quotient
+}
+
+fn expect_agrees_with_model(numerator: Int, denominator: Int, counts: [Int]) {
+  var scaler = Scaler.new(numerator, denominator)
+  var pulses = Integer.from_int(0), total = Integer.from_int(0)
+  for count in counts {
+    due = converted(pulses.add_int(count), numerator, denominator).sub(total)
+    if due.abs().to_int() is none {
+      before = scaler
+      expect scaler.scale(count) fails TooLarge {}
+      expect scaler == before
+    } else {
+      expect scaler.scale(count) == due.to_int()
+      pulses = pulses.add_int(count)
+      total = total.add(due)
+    }
+  }
+}
+
+type Positive = Int where it > 0
+
+test "it agrees with the model" (numerator: Int, denominator: Positive, counts: List<Int>) {
+  expect_agrees_with_model(numerator, denominator, counts)
+}
+
+test "it agrees with the model on every small ratio" {
+  counts = [1, 1, -3, 0, 7, -1, -1, -9, 2, 5, 12, -14]
+  for numerator in -12..=12 {
+    for denominator in 1..=12 { expect_agrees_with_model(numerator, denominator, counts) }
+  }
+}
+
+test "it agrees with the model at the ends of every range" {
+  magnitudes = [1, 2, 3, (1 << 32) - 1, 1 << 32, (1 << 62) - 1, 1 << 62, largest - 1, largest]
+  edges = magnitudes.flat_map(n => [n, -n]) + [0, smallest]
+  for numerator in edges {
+    for denominator in magnitudes {
+      expect_agrees_with_model(numerator, denominator, edges + edges.reversed())
+    }
+  }
+}
