@@ -1,0 +1,72 @@
+// Laws about several calls. Each is a function that makes the calls, so what's proved is about the
+// real code. This file has no "pub module" line, so the package's users can't import it.
+import ./scaler { Scaler }
+
+// However the counts are split among calls, the total is their sum, converted at once and rounded
+// down. A count that's refused is left out, and doesn't disturb the others.
+pub fn total_is_exact(numerator: Int, denominator: Int, counts: [Int]) -> ProofOnly<Bool> {
+  require denominator > 0
+  claim succeeds and result
+
+  var scaler = Scaler.new(numerator, denominator), total: i128 = 0
+  spec var accepted = 0
+  for count in counts {
+    invariant scaler.numerator == numerator and scaler.denominator == denominator
+    invariant total * denominator + scaler.remainder == accepted * numerator
+
+    total += scaler.scale(count) catch _ { continue }
+    spec accepted += count
+  }
+
+  proof_only(total == (accepted * numerator).floor_div(denominator))
+}
+
+// If a count is accepted then so is its opposite, which takes back the result and restores the
+// state. The smallest Int has no opposite, so it's left to the next law.
+pub fn opposite_undoes(before: Scaler, count: Int) -> Bool {
+  require count > Int.min_value()
+  claim succeeds and result
+
+  var scaler = copy before
+  out = scaler.scale(count) catch _ { return true }
+  back = scaler.scale(-count)
+  back == -out and scaler == before
+}
+
+// The same goes for any accepted counts that add up to zero, in any order and any pieces.
+pub fn round_trip_restores(before: Scaler, counts: [Int]) -> Bool {
+  require counts.sum() == 0
+  claim result
+
+  var scaler = copy before, total: i128 = 0
+  for at, count in counts {
+    invariant scaler.numerator == before.numerator and scaler.denominator == before.denominator
+    invariant total * before.denominator + scaler.remainder
+      == counts[..at].sum() * before.numerator + before.remainder
+
+    total += scaler.scale(count) catch _ { return true }
+  }
+
+  total == 0 and scaler == before
+}
+
+// Paying out never shortens the cable, hauling back never lengthens it, and a drum that's still
+// does neither.
+pub fn follows_the_drum(before: Scaler, count: Int) -> Bool {
+  require before.numerator >= 0
+  claim result
+
+  var scaler = copy before
+  units = scaler.scale(count) catch _ { return count != 0 }
+  (count < 0 or units >= 0) and (count > 0 or units <= 0)
+}
+
+// A scaler whose counts are worth less than a unit each, as a drum's pulses are, refuses nothing.
+pub fn small_ratio_is_never_refused(before: Scaler, count: Int) -> Bool {
+  require 0 <= before.numerator < before.denominator, count > Int.min_value()
+  claim result
+
+  var scaler = copy before
+  _ = scaler.scale(count) catch _ { return false }
+  true
+}
