@@ -70,3 +70,10 @@ pub fn small_ratio_is_never_refused(before: Scaler, count: Int) -> Bool {
   _ = scaler.scale(count) catch _ { return false }
   true
 }
+
+// A scaler that's saved and resumed is the same scaler, so it gives the same results from then on.
+pub fn resume_undoes_save(scaler: Scaler) -> Bool {
+  claim succeeds and result
+
+  Scaler.resume(scaler.save()) == scaler
+}

@@ -24,12 +24,14 @@ pub type Scaler {
 pub Scaler is Equal
 
 // Why some numbers don't make a scaler.
-pub type Invalid = denominator_not_positive
+pub type Invalid = denominator_not_positive | remainder_out_of_range
 
 Invalid is Shown {
   fn text(self) -> Text {
     match self {
       :denominator_not_positive => "a scaler's denominator must be at least 1"
+      :remainder_out_of_range =>
+        "a scaler's remainder must be at least 0, and below its denominator"
     }
   }
 }
@@ -51,8 +53,7 @@ pub fn Scaler.new(numerator: Int, denominator: Int) -> Scaler fails Invalid {
   claim never allocates
   claim terminates
 
-  if denominator <= 0 { fail :denominator_not_positive }
-  Scaler { numerator, denominator, remainder: 0 }
+  Scaler.resume(Snapshot { numerator, denominator, remainder: 0 })
 }
 
 // Adds a count, which may be negative, and returns how many whole units the total has moved by.
@@ -77,6 +78,43 @@ pub fn Scaler.scale(edit self, count: Int) -> Int fails TooLarge {
   if not (-max_result <= units <= max_result) { fail TooLarge {} }
   @remainder = Int(wide.floor_mod(@denominator))
   Int(units)
+}
+
+// All that's needed to resume a scaler. The field names are part of what callers have saved.
+pub data Snapshot { numerator: Int, denominator: Int, remainder: Int }
+
+pub fn Scaler.save(self) -> Snapshot {
+  claim result.numerator == @numerator and result.denominator == @denominator
+  claim result.remainder == @remainder
+  claim never allocates
+  claim terminates
+
+  Snapshot { numerator: @numerator, denominator: @denominator, remainder: @remainder }
+}
+
+// Makes a scaler that carries on from a snapshot. It fails if no scaler could have saved that one.
+pub fn Scaler.resume(snapshot: Snapshot) -> Scaler fails Invalid {
+  claim succeeds == (0 <= snapshot.remainder < snapshot.denominator)
+  claim if succeeds { result.save() == snapshot }
+  claim never allocates
+  claim terminates
+
+  Snapshot { numerator, denominator, remainder } = snapshot
+  if denominator <= 0 { fail :denominator_not_positive }
+  if not (0 <= remainder < denominator) { fail :remainder_out_of_range }
+  Scaler { numerator, denominator, remainder }
+}
+
+// This lets a caller keep a scaler in a record of its own, and save it in one write with the total
+// that it belongs to.
+pub Scaler is StandIn {
+  rejection = "must have a positive denominator, and a remainder that's at least 0 and below it"
+
+  fn stand_in(self) -> Snapshot { @save() }
+
+  fn from_stand_in(take snapshot: Snapshot) -> Scaler? {
+    Scaler.resume(snapshot) catch _ { return none }
+  }
 }
 
 // This is written without max_result, so that a slip in that constant can't pass the proofs.

@@ -1,7 +1,11 @@
 import big { Integer }
+import bytes { Bytes }
+import json { Json }
 
 const largest = Int.max_value()
 const smallest = Int.min_value()
+
+type Positive = Int where it > 0
 
 test "a fraction is carried until it makes a whole unit" {
   var metres = Scaler.new(3, 8)
@@ -50,6 +54,41 @@ test "a result of -2^63 is refused, since it couldn't be undone" {
   expect scaler.scale(smallest / 2 + 1) == smallest + 2
 }
 
+test "a resumed scaler carries on with the saved remainder" {
+  var metres = Scaler.new(3, 8)
+  _ = metres.scale(2)
+  expect metres.save() == Snapshot { numerator: 3, denominator: 8, remainder: 6 }
+
+  var resumed = Scaler.resume(metres.save())
+  expect resumed.scale(1) == 1 and resumed.remainder == 1
+}
+
+test "a snapshot that no scaler could have saved is refused" {
+  good = Snapshot { numerator: 3, denominator: 8, remainder: 7 }
+  expect Scaler.resume(good) succeeds
+  expect Scaler.resume(Snapshot { ..good, remainder: each(-1, 8) }) fails :remainder_out_of_range
+  expect Scaler.resume(Snapshot { ..good, denominator: 0 }) fails :denominator_not_positive
+}
+
+data Checkpoint is Json, Bytes { metres: Int, drum: Scaler }
+
+test "a scaler is written as its three numbers, and checked when it's read" {
+  text = `{"metres":5,"drum":{"numerator":3,"denominator":8,"remainder":6}}`
+  checkpoint = json.decode<Checkpoint>(text)
+  expect checkpoint.drum.save() == Snapshot { numerator: 3, denominator: 8, remainder: 6 }
+  expect json.encode(checkpoint) == text
+  expect json.try_decode<Checkpoint>(text.replace("6", each("8", "-1"))) is none
+  expect json.try_decode<Checkpoint>(text.replace("8", "0")) is none
+}
+
+test "a scaler in a record reads back" (numerator: Int, denominator: Positive, count: Int) {
+  var drum = Scaler.new(numerator, denominator)
+  metres = drum.scale(count) catch _ { 0 }
+  checkpoint = Checkpoint { metres, drum }
+  expect json.try_decode<Checkpoint>(json.encode(checkpoint)) == checkpoint
+  expect bytes.try_decode<Checkpoint>(bytes.encode(checkpoint)) == checkpoint
+}
+
 // The model has no remainder. It keeps every pulse in a big integer, and converts them all at once.
 fn converted(pulses: Integer, numerator: Int, denominator: Int) -> Integer {
   division = pulses.mul_int(numerator).div_rem_floor(Integer.from_int(denominator))
@@ -72,8 +111,6 @@ fn expect_agrees_with_model(numerator: Int, denominator: Int, counts: [Int]) {
     }
   }
 }
-
-type Positive = Int where it > 0
 
 test "it agrees with the model" (numerator: Int, denominator: Positive, counts: List<Int>) {
   expect_agrees_with_model(numerator, denominator, counts)
