@@ -7,6 +7,9 @@
 
 pub module
 
+import hint
+import ./fixed_ratio { FixedRatio, estimate_is_close }
+
 must not panic
 
 // The largest result in either direction. The smallest Int is left out because its opposite isn't
@@ -18,8 +21,9 @@ pub type Scaler {
   pub readonly numerator: Int,
   pub readonly denominator: Int,
   pub readonly remainder: Int,
+  ratio: FixedRatio,
 }
-  claim 0 <= @remainder < @denominator
+  claim 0 <= @remainder < @denominator and @ratio == FixedRatio.new(@numerator, @denominator)
 
 pub Scaler is Equal
 
@@ -72,6 +76,38 @@ pub fn Scaler.scale(edit self, count: Int) -> Int fails TooLarge {
   claim never allocates
   claim terminates
 
+  (units, rest) = @divide_by_estimate(count) else {
+    hint.cold_path()
+    return @scale_by_dividing(count)
+  }
+
+  // Only these lines read the remainder, so one call's multiplications needn't wait for the last's.
+  // The denominator comes off first, since the other two could overflow together.
+  excess = rest - @denominator + @remainder
+  @remainder = if excess >= 0 { excess } else { excess + @denominator }
+  units + Int(excess >= 0)
+}
+
+// Splits count * numerator into whole denominators and a rest of at most one more. It returns none
+// if the quotient is at the edge of the results' range or beyond, or if the estimate misses, which
+// is rare unless the count is close to 64 bits long.
+inline fn Scaler.divide_by_estimate(self, count: Int) -> (Int, Int)? {
+  claim if result is some((units, rest)) {
+    units * @denominator + rest == count * @numerator and 0 <= rest <= @denominator
+  }
+
+  units = try @ratio.times(count)
+  if not (-max_result <= units < max_result) { return none }
+
+  // The true rest is between -1/2 and 3/2 denominators. That's too near for a wrong one to wrap
+  // around into the accepted range, so the products' low words are enough.
+  proof estimate_is_close(@ratio, @numerator, @denominator, count)
+  rest = count *% @numerator -% units *% @denominator
+  if 0 <= rest <= @denominator { (units, rest) } else { none }
+}
+
+// This handles every count, but takes several times as long.
+fn Scaler.scale_by_dividing(edit self, count: Int) -> Int fails TooLarge {
   // A product of two Ints is at most 2^126, so this can't overflow.
   wide = i128(count) * @numerator + @remainder
   units = wide.floor_div(@denominator)
@@ -102,7 +138,7 @@ pub fn Scaler.resume(snapshot: Snapshot) -> Scaler fails Invalid {
   Snapshot { numerator, denominator, remainder } = snapshot
   if denominator <= 0 { fail :denominator_not_positive }
   if not (0 <= remainder < denominator) { fail :remainder_out_of_range }
-  Scaler { numerator, denominator, remainder }
+  Scaler { numerator, denominator, remainder, ratio: FixedRatio.new(numerator, denominator) }
 }
 
 // This lets a caller keep a scaler in a record of its own, and save it in one write with the total

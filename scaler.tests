@@ -1,6 +1,7 @@
 import big { Integer }
 import bytes { Bytes }
 import json { Json }
+import random
 
 const largest = Int.max_value()
 const smallest = Int.min_value()
@@ -131,4 +132,35 @@ test "it agrees with the model at the ends of every range" {
       expect_agrees_with_model(numerator, denominator, edges + edges.reversed())
     }
   }
+}
+
+// Generated Ints lean toward small numbers, and an estimate only misses on long ones.
+fn of_any_length(edit rng: random.Rng) -> Int { Int.wrap(rng.next()) >> rng.below(64) }
+
+test "it agrees with the model on numbers of every length" (seed: Int) {
+  var rng = random.new(seed)
+  for _ in 0..20 {
+    numerator = of_any_length(edit rng)
+    denominator = max(1, of_any_length(edit rng) & largest)
+    counts = List.filled_by(20, _ => of_any_length(edit rng))
+    expect_agrees_with_model(numerator, denominator, counts)
+  }
+}
+
+test "an estimate that misses, too low or too high, is caught" {
+  denominator = largest - 24
+  for numerator in [denominator / 3, denominator / 7 * 5] {
+    scaler = Scaler.new(numerator, denominator)
+    for sign in [1, -1] {
+      counts = List.filled_by(200, i => sign * (largest - i * 1_000_000_007))
+      expect counts.any(count => scaler.divide_by_estimate(count) is none)
+      expect_agrees_with_model(numerator, denominator, counts)
+    }
+  }
+}
+
+// A bad estimate would still give right answers, so only this test would notice it.
+test "a drum's readings need no division" {
+  scaler = Scaler.new(each(12_566_371, -3, 7_500_000_000, 987_654_321_012), 10_000_000_000)
+  for count in -2000..=2000 { expect scaler.divide_by_estimate(count) is not none }
 }
