@@ -48,7 +48,11 @@ pub proof fn estimate_is_close(ratio: FixedRatio, numerator: Int, denominator: I
     dropped = count * ratio.scaled() - units * (1 << 64)
     prove (count * numerator - units * denominator) * (1 << 64)
       == count * ratio_error + dropped * denominator
+
+    // The ratio's own error is worth at most half a denominator, either way.
     prove -(1 << 63) * denominator <= count * ratio_error <= (1 << 63) * denominator
+
+    // Rounding down adds at most a whole one.
     prove 0 <= dropped * denominator <= (1 << 64) * denominator
   }
 }

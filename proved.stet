@@ -11,7 +11,6 @@ pub fn total_is_exact(numerator: Int, denominator: Int, counts: [Int]) -> ProofO
   var scaler = Scaler.new(numerator, denominator), total: i128 = 0
   spec var accepted = 0
   for count in counts {
-    invariant scaler.numerator == numerator and scaler.denominator == denominator
     invariant total * denominator + scaler.remainder == accepted * numerator
 
     total += scaler.scale(count) catch _ { continue }
@@ -40,7 +39,6 @@ pub fn round_trip_restores(before: Scaler, counts: [Int]) -> Bool {
 
   var scaler = copy before, total: i128 = 0
   for at, count in counts {
-    invariant scaler.numerator == before.numerator and scaler.denominator == before.denominator
     invariant total * before.denominator + scaler.remainder
       == counts[..at].sum() * before.numerator + before.remainder
 
