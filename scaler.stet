@@ -7,7 +7,6 @@
 
 pub module
 
-import hint
 import ./fixed_ratio { FixedRatio, estimate_is_close }
 
 must not panic
@@ -76,10 +75,7 @@ pub fn Scaler.scale(edit self, count: Int) -> Int fails TooLarge {
   claim never allocates
   claim terminates
 
-  (units, rest) = @divide_by_estimate(count) else {
-    hint.cold_path()
-    return @scale_by_dividing(count)
-  }
+  (units, rest) = @divide_by_estimate(count) else return @scale_by_dividing(count)
 
   // Only these lines read the remainder, so one call's multiplications needn't wait for the last's.
   // The denominator comes off first, since the other two could overflow together.
