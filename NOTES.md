@@ -15,3 +15,7 @@
 4. A scaler that I save and resume carries on as if it had never stopped, and I can't resume one
    from numbers that no scaler could have had.
 5. No reading crashes my program, hangs it or allocates memory.
+
+## Other rules
+- A ratio is kept as it was given, and isn't reduced. Scalers for 3/8 and 6/16 give the same
+  results, but their remainders differ and they aren't equal.
