@@ -67,12 +67,17 @@ These hold for every ratio, state and count. The ones about several calls are in
   lengthens it.
 - Resuming what `save` returned gives the same scaler, and `resume` accepts a snapshot exactly when
   its remainder is at least 0 and below its denominator.
+- A scaler that's written in a record beside its total, as JSON or as bytes, reads back the same.
+  That's proved for a record like the example's. Any other record writes the same three numbers, and
+  accepts just those that `resume` does.
 - `new`, `scale`, `save` and `resume` never panic, and always end. The compiler checks that they don't
   allocate.
 
 ## What's only tested
 
-- Writing a scaler as JSON or bytes and reading it back, and which kind of `Invalid` is reported.
+- The exact JSON and bytes that a scaler is written as, and that a record which lacks one of its
+  numbers is refused.
+- Which kind of `Invalid` is reported.
 - That a drum's readings take the fast path. The answers are proved on both paths, and are also
   compared with a model that converts all the pulses at once in big integers.
 - The demo. test/voyage.sh sails the whole voyage, and checks its totals by separate arithmetic.

@@ -1,5 +1,7 @@
 // Laws about several calls. Each is a function that makes the calls, so what's proved is about the
 // real code. This file has no "pub module" line, so the package's users can't import it.
+import bytes { Bytes }
+import json { Json }
 import ./scaler { Scaler }
 
 // However the counts are split among calls, the total is their sum, converted at once and rounded
@@ -74,4 +76,20 @@ pub fn resume_undoes_save(scaler: Scaler) -> Bool {
   claim succeeds and result
 
   Scaler.resume(scaler.save()) == scaler
+}
+
+// A caller's record, like the one in README.md. Every format writes a scaler through its stand-in.
+pub data Counter is Json, Bytes { metres: Int, drum: Scaler }
+
+// A scaler that's saved inside a record comes back the same, and so does the total beside it.
+pub fn json_reads_back(counter: Counter) -> Bool {
+  claim succeeds and result
+
+  json.decode<Counter>(json.encode(counter)) == counter
+}
+
+pub fn bytes_read_back(counter: Counter) -> Bool {
+  claim result
+
+  bytes.try_decode<Counter>(bytes.encode(counter)) == counter
 }

@@ -142,9 +142,17 @@ pub fn Scaler.resume(snapshot: Snapshot) -> Scaler fails Invalid {
 pub Scaler is StandIn {
   rejection = "must have a positive denominator, and a remainder that's at least 0 and below it"
 
-  fn stand_in(self) -> Snapshot { @save() }
+  fn stand_in(self) -> Snapshot {
+    claim result == @save()
+
+    @save()
+  }
 
   fn from_stand_in(take snapshot: Snapshot) -> Scaler? {
+    // A damaged record is refused, and never mended into some other scaler.
+    claim (result is not none) == (0 <= snapshot.remainder < snapshot.denominator)
+    claim if result is some(scaler) { scaler.save() == snapshot }
+
     Scaler.resume(snapshot) catch _ { return none }
   }
 }

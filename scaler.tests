@@ -1,5 +1,6 @@
 import big { Integer }
 import bytes { Bytes }
+import codec
 import json { Json }
 import random
 
@@ -80,6 +81,41 @@ test "a scaler is written as its three numbers, and checked when it's read" {
   expect json.encode(checkpoint) == text
   expect json.try_decode<Checkpoint>(text.replace("6", each("8", "-1"))) is none
   expect json.try_decode<Checkpoint>(text.replace("8", "0")) is none
+}
+
+// A round trip would survive a change of format, but what callers have already saved wouldn't.
+test "a scaler's bytes stay the same" {
+  saved = codec.from_hex("828258abfd834e4a154e4cad22060805") else panic("it isn't hex")
+  checkpoint = Checkpoint {
+    metres: 5,
+    drum: Scaler.resume(Snapshot { numerator: -3, denominator: 8, remainder: 6 }),
+  }
+
+  expect bytes.encode(checkpoint) == saved
+  expect bytes.try_decode<Checkpoint>(saved) == checkpoint
+}
+
+// This has a Checkpoint's format, and can hold any numbers.
+data Unchecked is Bytes { metres: Int, drum: Snapshot }
+
+test "a scaler's bytes are checked when they're read" {
+  good = Snapshot { numerator: 3, denominator: 8, remainder: 7 }
+  bad = each(
+    Snapshot { ..good, remainder: 8 },
+    Snapshot { ..good, remainder: -1 },
+    Snapshot { ..good, denominator: 0 },
+  )
+  expect bytes.try_decode<Checkpoint>(bytes.encode(Unchecked { metres: 5, drum: good })) is not none
+  expect bytes.try_decode<Checkpoint>(bytes.encode(Unchecked { metres: 5, drum: bad })) is none
+}
+
+test "a record that has lost one of a scaler's numbers is refused" {
+  drum = each(
+    `{"denominator":8,"remainder":0}`,
+    `{"numerator":3,"remainder":0}`,
+    `{"numerator":3,"denominator":8}`,
+  )
+  expect json.try_decode<Checkpoint>(`{"metres":5,"drum":` + drum + `}`) is none
 }
 
 test "a scaler in a record reads back" (numerator: Int, denominator: Positive, count: Int) {
