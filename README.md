@@ -67,6 +67,7 @@ These hold for every ratio, state and count. The ones about several calls are in
   lengthens it.
 - Resuming what `save` returned gives the same scaler, and `resume` accepts a snapshot exactly when
   its remainder is at least 0 and below its denominator.
+- `new` accepts every ratio whose denominator is positive. An `Invalid` blames the number that's wrong.
 - A scaler that's written in a record beside its total, as JSON or as bytes, reads back the same.
   That's proved for a record like the example's. Any other record writes the same three numbers, and
   accepts just those that `resume` does.
@@ -77,7 +78,7 @@ These hold for every ratio, state and count. The ones about several calls are in
 
 - The exact JSON and bytes that a scaler is written as, and that a record which lacks one of its
   numbers is refused.
-- Which kind of `Invalid` is reported.
+- The wording of each refusal.
 - That a drum's readings take the fast path. The answers are proved on both paths, and are also
   compared with a model that converts all the pulses at once in big integers.
 - The demo. test/voyage.sh sails the whole voyage, and checks its totals by separate arithmetic.

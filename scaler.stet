@@ -48,7 +48,7 @@ TooLarge is Shown {
 
 // Makes a scaler for which each count is worth numerator / denominator units.
 pub fn Scaler.new(numerator: Int, denominator: Int) -> Scaler fails Invalid {
-  claim fails == (denominator <= 0)
+  claim if denominator <= 0 { fails :denominator_not_positive } else { succeeds }
   claim if succeeds {
     result.numerator == numerator and result.denominator == denominator and result.remainder == 0
   }
@@ -128,6 +128,9 @@ pub fn Scaler.save(self) -> Snapshot {
 pub fn Scaler.resume(snapshot: Snapshot) -> Scaler fails Invalid {
   claim succeeds == (0 <= snapshot.remainder < snapshot.denominator)
   claim if succeeds { result.save() == snapshot }
+
+  // A refusal blames the number that's wrong.
+  claim (fails :denominator_not_positive) == (snapshot.denominator <= 0)
   claim never allocates
   claim terminates
 

@@ -72,6 +72,24 @@ test "a snapshot that no scaler could have saved is refused" {
   expect Scaler.resume(Snapshot { ..good, denominator: 0 }) fails :denominator_not_positive
 }
 
+fn refusal_to_resume(numerator: Int, denominator: Int, remainder: Int) -> Text {
+  _ = Scaler.resume(Snapshot { numerator, denominator, remainder }) catch e { return "{e}" }
+  "accepted"
+}
+
+test refusal_to_resume {
+  3, 8, 7  => "accepted"
+  3, 0, 0  => "a scaler's denominator must be at least 1"
+  3, 8, 8  => "a scaler's remainder must be at least 0, and below its denominator"
+  3, 8, -1 => "a scaler's remainder must be at least 0, and below its denominator"
+}
+
+test "a refused count says that its result is too large" {
+  var scaler = Scaler.new(2, 1), message = "accepted"
+  _ = scaler.scale(each(largest, smallest)) catch e { message = "{e}" }
+  expect message == "the scaled count is too large for 64 bits"
+}
+
 data Checkpoint is Json, Bytes { metres: Int, drum: Scaler }
 
 test "a scaler is written as its three numbers, and checked when it's read" {
@@ -81,6 +99,14 @@ test "a scaler is written as its three numbers, and checked when it's read" {
   expect json.encode(checkpoint) == text
   expect json.try_decode<Checkpoint>(text.replace("6", each("8", "-1"))) is none
   expect json.try_decode<Checkpoint>(text.replace("8", "0")) is none
+}
+
+test "a refused record says where its scaler is, and what a scaler needs" {
+  text = `{"metres":5,"drum":{"numerator":3,"denominator":8,"remainder":8}}`
+  var message = "accepted"
+  _ = json.decode<Checkpoint>(text) catch e { message = "{e}" }
+  expect message
+    == `"drum": must have a positive denominator, and a remainder that's at least 0 and below it`
 }
 
 // A round trip would survive a change of format, but what callers have already saved wouldn't.
