@@ -81,4 +81,6 @@ These hold for every ratio, state and count. The ones about several calls are in
 - The wording of each refusal.
 - That a drum's readings take the fast path. The answers are proved on both paths, and are also
   compared with a model that converts all the pulses at once in big integers.
+- The example above. test/readme.sh runs it in a new project, and compares what it prints with its
+  comments.
 - The demo. test/voyage.sh sails the whole voyage, and checks its totals by separate arithmetic.
