@@ -81,6 +81,7 @@ These hold for every ratio, state and count. The ones about several calls are in
 - The wording of each refusal.
 - That a drum's readings take the fast path. The answers are proved on both paths, and are also
   compared with a model that converts all the pulses at once in big integers.
+- That a scaler is five words, and holds no other memory. test/size.stet measures one.
 - The example above. test/readme.sh runs it in a new project, and compares what it prints with its
   comments.
 - The demo. test/voyage.sh sails the whole voyage, and checks its totals by separate arithmetic.
