@@ -65,6 +65,7 @@ These hold for every ratio, state and count. The ones about several calls are in
   changes.
 - With a ratio that isn't negative, paying out never shortens the cable, and hauling back never
   lengthens it.
+- Two scalers are `==` exactly when their three numbers are the same.
 - Resuming what `save` returned gives the same scaler, and `resume` accepts a snapshot exactly when
   its remainder is at least 0 and below its denominator.
 - `new` accepts every ratio whose denominator is positive. An `Invalid` blames the number that's wrong.

@@ -1,5 +1,6 @@
 // Laws about several calls. Each is a function that makes the calls, so what's proved is about the
 // real code. This file has no "pub module" line, so the package's users can't import it.
+// A claim says nothing about a call that panics, so the laws that do arithmetic also rule that out.
 import bytes { Bytes }
 import json { Json }
 import ./scaler { Scaler }
@@ -9,6 +10,7 @@ import ./scaler { Scaler }
 pub fn total_is_exact(numerator: Int, denominator: Int, counts: [Int]) -> ProofOnly<Bool> {
   require denominator > 0
   claim succeeds and result
+  claim never panics
 
   var scaler = Scaler.new(numerator, denominator), total: i128 = 0
   spec var accepted = 0
@@ -27,6 +29,7 @@ pub fn total_is_exact(numerator: Int, denominator: Int, counts: [Int]) -> ProofO
 pub fn opposite_undoes(before: Scaler, count: Int) -> Bool {
   require count > Int.min_value()
   claim succeeds and result
+  claim never panics
 
   var scaler = copy before
   out = scaler.scale(count) catch _ { return true }
@@ -38,6 +41,7 @@ pub fn opposite_undoes(before: Scaler, count: Int) -> Bool {
 pub fn round_trip_restores(before: Scaler, counts: [Int]) -> Bool {
   require counts.sum() == 0
   claim result
+  claim never panics
 
   var scaler = copy before, total: i128 = 0
   for at, count in counts {
@@ -69,6 +73,12 @@ pub fn small_ratio_is_never_refused(before: Scaler, count: Int) -> Bool {
   var scaler = copy before
   _ = scaler.scale(count) catch _ { return false }
   true
+}
+
+// The laws compare scalers with ==, so it mustn't overlook a number, or treat 3/8 and 6/16 alike.
+pub proof fn equal_means_the_same(a: Scaler, b: Scaler) {
+  claim (a == b) == (a.save() == b.save())
+  claim (a == b) == identical(a, b)
 }
 
 // A scaler that's saved and resumed is the same scaler, so it gives the same results from then on.

@@ -29,6 +29,13 @@ test "a negative numerator counts the other way" {
   expect metres.scale(1) == -1 and metres.scale(-9) == 4
 }
 
+test "a ratio isn't reduced" {
+  var eighths = Scaler.new(3, 8), sixteenths = Scaler.new(6, 16)
+  expect eighths != sixteenths
+  expect eighths.scale(3) == 1 and sixteenths.scale(3) == 1
+  expect eighths.remainder == 1 and sixteenths.remainder == 2
+}
+
 test "a denominator has to be positive" {
   expect Scaler.new(1, each(0, -1, smallest)) fails :denominator_not_positive
 }
