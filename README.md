@@ -72,6 +72,7 @@ These hold for every ratio, state and count. The ones about several calls are in
 - A scaler that's written in a record beside its total, as JSON or as bytes, reads back the same.
   That's proved for a record like the example's. Any other record writes the same three numbers, and
   accepts just those that `resume` does.
+- `scale` only takes its slow path when the estimate misses.
 - `new`, `scale`, `save` and `resume` never panic, and always end. The compiler checks that they don't
   allocate.
 
@@ -80,8 +81,8 @@ These hold for every ratio, state and count. The ones about several calls are in
 - The exact JSON and bytes that a scaler is written as, and that a record which lacks one of its
   numbers is refused.
 - The wording of each refusal.
-- That a drum's readings take the fast path. The answers are proved on both paths, and are also
-  compared with a model that converts all the pulses at once in big integers.
+- That the estimate hits on a drum's readings. The answers are proved whether it hits or misses, and
+  are also compared with a model that converts all the pulses at once in big integers.
 - That a scaler is five words, and holds no other memory. test/size.stet measures one.
 - The example above. test/readme.sh runs it in a new project, and compares what it prints with its
   comments.

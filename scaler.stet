@@ -75,6 +75,11 @@ pub fn Scaler.scale(edit self, count: Int) -> Int fails TooLarge {
   claim never allocates
   claim terminates
 
+  // Dividing gives the same answers, so only this claim would notice if it became the usual path.
+  claim if (old self).divide_by_estimate(count) is not none {
+    Scaler.scale_by_dividing never called
+  }
+
   (units, rest) = @divide_by_estimate(count) else return @scale_by_dividing(count)
 
   // Only these lines read the remainder, so one call's multiplications needn't wait for the last's.
