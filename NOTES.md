@@ -4,6 +4,10 @@
 - **Is -2^63 "too large to represent"?** It fits in 64 bits, but 2^63 doesn't, so cable that was
   hauled back by that much could never be paid out again. The package refuses it, which makes
   results run from -(2^63 - 1) to 2^63 - 1.
+- **Should a remainder that's in range, but that its ratio can't leave, be refused?** An example is
+  1 for the ratio 6/16. The spec leaves resuming to the builder. The package refuses it, by rule 4,
+  since it shows that a snapshot was damaged. A caller who makes up a snapshot, to start partway
+  through a unit, has to choose a multiple of the ratio's common factor.
 
 ## Rules that must always hold
 1. However I split my pulses among calls, the metres that I get add up to all the pulses converted

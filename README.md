@@ -36,7 +36,8 @@ fn main() {
 | `Scaler.resume(snapshot)` | Carries on from one. It fails with `Invalid` if no scaler could have saved it. |
 
 You keep the total. It's rounded toward minus infinity, so a total of -3/8 counts as -1.
-A snapshot has no checksum, so damage that leaves its numbers in range isn't noticed.
+A snapshot is refused if its ratio can't leave its remainder, as 6/16 can't leave an odd one. It has
+no checksum, so damage that turns it into some other scaler's snapshot isn't noticed.
 
 ## The demo
 
@@ -67,7 +68,7 @@ These hold for every ratio, state and count. The ones about several calls are in
   lengthens it.
 - Two scalers are `==` exactly when their three numbers are the same.
 - Resuming what `save` returned gives the same scaler, and `resume` accepts a snapshot exactly when
-  its remainder is at least 0 and below its denominator.
+  its remainder is at least 0, below its denominator, and a multiple of the ratio's common factor.
 - `new` accepts every ratio whose denominator is positive. An `Invalid` blames the number that's wrong.
 - A scaler that's written in a record beside its total, as JSON or as bytes, reads back the same.
   That's proved for a record like the example's. Any other record writes the same three numbers, and

@@ -8,6 +8,7 @@
 pub module
 
 import ./fixed_ratio { FixedRatio, estimate_is_close }
+import ./remainders { remainder_step }
 
 must not panic
 
@@ -23,11 +24,12 @@ pub type Scaler {
   ratio: FixedRatio,
 }
   claim 0 <= @remainder < @denominator and @ratio == FixedRatio.new(@numerator, @denominator)
+  claim @remainder % remainder_step(@numerator, @denominator) == 0
 
 pub Scaler is Equal
 
 // Why some numbers don't make a scaler.
-pub type Invalid = denominator_not_positive | remainder_out_of_range
+pub type Invalid = denominator_not_positive | remainder_out_of_range | remainder_unreachable
 
 Invalid is Shown {
   fn text(self) -> Text {
@@ -35,6 +37,7 @@ Invalid is Shown {
       :denominator_not_positive => "a scaler's denominator must be at least 1"
       :remainder_out_of_range =>
         "a scaler's remainder must be at least 0, and below its denominator"
+      :remainder_unreachable => "a scaler's remainder must be one that its ratio can leave"
     }
   }
 }
@@ -131,24 +134,33 @@ pub fn Scaler.save(self) -> Snapshot {
 
 // Makes a scaler that carries on from a snapshot. It fails if no scaler could have saved that one.
 pub fn Scaler.resume(snapshot: Snapshot) -> Scaler fails Invalid {
-  claim succeeds == (0 <= snapshot.remainder < snapshot.denominator)
+  claim succeeds == is_possible(snapshot)
   claim if succeeds { result.save() == snapshot }
 
   // A refusal blames the number that's wrong.
   claim (fails :denominator_not_positive) == (snapshot.denominator <= 0)
+  claim (fails :remainder_out_of_range)
+    == (snapshot.denominator > 0 and not (0 <= snapshot.remainder < snapshot.denominator))
   claim never allocates
   claim terminates
 
   Snapshot { numerator, denominator, remainder } = snapshot
   if denominator <= 0 { fail :denominator_not_positive }
   if not (0 <= remainder < denominator) { fail :remainder_out_of_range }
+
+  // Such a remainder shows that one of the numbers was damaged. Every ratio can leave 0, so a new
+  // scaler is spared the search for a common factor.
+  if remainder != 0 and remainder % remainder_step(numerator, denominator) != 0 {
+    fail :remainder_unreachable
+  }
+
   Scaler { numerator, denominator, remainder, ratio: FixedRatio.new(numerator, denominator) }
 }
 
 // This lets a caller keep a scaler in a record of its own, and save it in one write with the total
 // that it belongs to.
 pub Scaler is StandIn {
-  rejection = "must have a positive denominator, and a remainder that's at least 0 and below it"
+  rejection = "must have a positive denominator, and a remainder that its ratio can leave"
 
   fn stand_in(self) -> Snapshot {
     claim result == @save()
@@ -158,7 +170,7 @@ pub Scaler is StandIn {
 
   fn from_stand_in(take snapshot: Snapshot) -> Scaler? {
     // A damaged record is refused, and never mended into some other scaler.
-    claim (result is not none) == (0 <= snapshot.remainder < snapshot.denominator)
+    claim (result is not none) == is_possible(snapshot)
     claim if result is some(scaler) { scaler.save() == snapshot }
 
     Scaler.resume(snapshot) catch _ { return none }
@@ -167,3 +179,8 @@ pub Scaler is StandIn {
 
 // This is written without max_result, so that a slip in that constant can't pass the proofs.
 pub spec fn is_representable(units: Int) -> Bool { -(1 << 63) < units < 1 << 63 }
+
+pub spec fn is_possible(snapshot: Snapshot) -> Bool {
+  0 <= snapshot.remainder < snapshot.denominator
+    and snapshot.remainder % remainder_step(snapshot.numerator, snapshot.denominator) == 0
+}

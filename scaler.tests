@@ -77,6 +77,27 @@ test "a snapshot that no scaler could have saved is refused" {
   expect Scaler.resume(good) succeeds
   expect Scaler.resume(Snapshot { ..good, remainder: each(-1, 8) }) fails :remainder_out_of_range
   expect Scaler.resume(Snapshot { ..good, denominator: 0 }) fails :denominator_not_positive
+  expect Scaler.resume(Snapshot {
+    ..good,
+    numerator: each(0, 2, -6, smallest),
+  }) fails :remainder_unreachable
+}
+
+test "just the remainders that a new scaler can come to are resumed, on every small ratio" {
+  for numerator in -12..=12 {
+    for denominator in 1..=12 {
+      var scaler = Scaler.new(numerator, denominator), seen = Set<Int>()
+      for _ in 0..denominator {
+        _ = scaler.scale(1)
+        seen.add(scaler.remainder)
+      }
+
+      for remainder in -1..=denominator {
+        is_resumed = refusal_to_resume(numerator, denominator, remainder) == "accepted"
+        expect is_resumed == seen.has(remainder)
+      }
+    }
+  }
 }
 
 fn refusal_to_resume(numerator: Int, denominator: Int, remainder: Int) -> Text {
@@ -86,6 +107,7 @@ fn refusal_to_resume(numerator: Int, denominator: Int, remainder: Int) -> Text {
 
 test refusal_to_resume {
   3, 8, 7  => "accepted"
+  6, 16, 1 => "a scaler's remainder must be one that its ratio can leave"
   3, 0, 0  => "a scaler's denominator must be at least 1"
   3, 8, 8  => "a scaler's remainder must be at least 0, and below its denominator"
   3, 8, -1 => "a scaler's remainder must be at least 0, and below its denominator"
@@ -113,7 +135,7 @@ test "a refused record says where its scaler is, and what a scaler needs" {
   var message = "accepted"
   _ = json.decode<Checkpoint>(text) catch e { message = "{e}" }
   expect message
-    == `"drum": must have a positive denominator, and a remainder that's at least 0 and below it`
+    == `"drum": must have a positive denominator, and a remainder that its ratio can leave`
 }
 
 // A round trip would survive a change of format, but what callers have already saved wouldn't.
@@ -137,6 +159,7 @@ test "a scaler's bytes are checked when they're read" {
     Snapshot { ..good, remainder: 8 },
     Snapshot { ..good, remainder: -1 },
     Snapshot { ..good, denominator: 0 },
+    Snapshot { ..good, numerator: 2 },
   )
   expect bytes.try_decode<Checkpoint>(bytes.encode(Unchecked { metres: 5, drum: good })) is not none
   expect bytes.try_decode<Checkpoint>(bytes.encode(Unchecked { metres: 5, drum: bad })) is none
