@@ -69,6 +69,7 @@ These hold for every ratio, state and count. The ones about several calls are in
 - Two scalers are `==` exactly when their three numbers are the same.
 - Resuming what `save` returned gives the same scaler, and `resume` accepts a snapshot exactly when
   its remainder is at least 0, below its denominator, and a multiple of the ratio's common factor.
+  Those are just the remainders that some total count would leave.
 - `new` accepts every ratio whose denominator is positive. An `Invalid` blames the number that's wrong.
 - A scaler that's written in a record beside its total, as JSON or as bytes, reads back the same.
   That's proved for a record like the example's. Any other record writes the same three numbers, and

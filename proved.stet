@@ -3,6 +3,7 @@
 // A claim says nothing about a call that panics, so the laws that do arithmetic also rule that out.
 import bytes { Bytes }
 import json { Json }
+import ./remainders { count_that_leaves, every_step_is_reached }
 import ./scaler { Scaler }
 
 // However the counts are split among calls, the total is their sum, converted at once and rounded
@@ -86,6 +87,16 @@ pub fn resume_undoes_save(scaler: Scaler) -> Bool {
   claim succeeds and result
 
   Scaler.resume(scaler.save()) == scaler
+}
+
+// However a scaler was made or resumed, a new one comes to the same remainder after some count.
+// This is worded without remainder_step, so that a slip there can't let an impossible snapshot in.
+pub proof fn every_scaler_is_reachable(scaler: Scaler) {
+  claim any count in 0..scaler.denominator {
+    (count * scaler.numerator).floor_mod(scaler.denominator) == scaler.remainder
+  }
+
+  every_step_is_reached(scaler.numerator, scaler.denominator, scaler.remainder)
 }
 
 // A caller's record, like the one in README.md. Every format writes a scaler through its stand-in.

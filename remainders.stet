@@ -10,3 +10,54 @@ pub fn remainder_step(numerator: Int, denominator: Int) -> Int {
   // gcd can't take the smallest Int, and whole units make no difference to it.
   numerator.floor_mod(denominator).gcd(denominator)
 }
+
+// The rest of this file is only for the proofs.
+
+// A divisor of two numbers that's also x times the first plus y times the second.
+spec data Combination { divisor: Int, x: Int, y: Int }
+
+// Euclid's algorithm, which keeps track of how its answer is made up.
+spec fn euclid(a: Int, b: Int) -> Combination {
+  require a >= 0, b > 0
+  claim result.divisor == result.x * a + result.y * b
+  claim 0 < result.divisor <= b and a % result.divisor == 0 and b % result.divisor == 0
+  decreases a
+
+  if a == 0 { return Combination { divisor: b, x: 0, y: 1 } }
+  inner = euclid(b % a, a)
+  Combination { divisor: inner.divisor, x: inner.y - b / a * inner.x, y: inner.x }
+}
+
+// A count that leaves this remainder, starting from none.
+pub spec fn count_that_leaves(numerator: Int, denominator: Int, remainder: Int) -> Int {
+  require denominator > 0
+
+  combination = euclid(numerator.floor_mod(denominator), denominator)
+  (remainder / combination.divisor * combination.x).floor_mod(denominator)
+}
+
+pub proof fn every_step_is_reached(numerator: Int, denominator: Int, remainder: Int) {
+  require -(1 << 63) <= numerator < 1 << 63, 0 <= remainder < denominator < 1 << 63
+  require remainder % remainder_step(numerator, denominator) == 0
+  claim (count_that_leaves(numerator, denominator, remainder) * numerator).floor_mod(denominator)
+    == remainder
+
+  fraction = numerator.floor_mod(denominator)
+  Combination { divisor, x, y } = euclid(fraction, denominator)
+
+  // Euclid's divisor goes into the step, and so into the remainder.
+  step = remainder_step(numerator, denominator)
+  prove step % divisor == 0
+  prove remainder % divisor == 0
+  times = remainder / divisor
+  prove remainder == times * x * fraction + times * y * denominator
+
+  // So the count's product differs from the remainder by whole denominators.
+  count = count_that_leaves(numerator, denominator, remainder)
+  laps = (times * x).floor_div(denominator)
+  wholes = numerator.floor_div(denominator)
+  prove count == times * x - laps * denominator
+  prove numerator == wholes * denominator + fraction
+  prove count * numerator
+    == (count * wholes - laps * fraction - times * y) * denominator + remainder
+}
