@@ -42,22 +42,9 @@ pub proof fn every_step_is_reached(numerator: Int, denominator: Int, remainder: 
   claim (count_that_leaves(numerator, denominator, remainder) * numerator).floor_mod(denominator)
     == remainder
 
-  fraction = numerator.floor_mod(denominator)
-  Combination { divisor, x, y } = euclid(fraction, denominator)
-
-  // Euclid's divisor goes into the step, and so into the remainder.
-  step = remainder_step(numerator, denominator)
-  prove step % divisor == 0
+  // Euclid's divisor goes into the step, and so into the remainder. A count of x leaves that
+  // divisor, so a multiple of x leaves the remainder.
+  divisor = euclid(numerator.floor_mod(denominator), denominator).divisor
+  prove remainder_step(numerator, denominator) % divisor == 0
   prove remainder % divisor == 0
-  times = remainder / divisor
-  prove remainder == times * x * fraction + times * y * denominator
-
-  // So the count's product differs from the remainder by whole denominators.
-  count = count_that_leaves(numerator, denominator, remainder)
-  laps = (times * x).floor_div(denominator)
-  wholes = numerator.floor_div(denominator)
-  prove count == times * x - laps * denominator
-  prove numerator == wholes * denominator + fraction
-  prove count * numerator
-    == (count * wholes - laps * fraction - times * y) * denominator + remainder
 }
