@@ -57,7 +57,8 @@ Only if that misses does it divide the 128-bit product. On an AMD EPYC a reading
 
 ## What's proved
 
-These hold for every ratio, state and count. The ones about several calls are in proved.stet.
+These hold for every ratio, state and count. The ones about several calls are in proved.stet. They
+stop at the package's edge: adding up the results, and storing what's saved, are up to you.
 - However counts are split among calls, a new scaler's results add up to the accepted counts' sum,
   converted at once and rounded down.
 - If a count is accepted then so is its opposite, which takes back the result and restores the state
@@ -70,13 +71,14 @@ These hold for every ratio, state and count. The ones about several calls are in
 - Resuming what `save` returned gives the same scaler, and `resume` accepts a snapshot exactly when
   its remainder is at least 0, below its denominator, and a multiple of the ratio's common factor.
   Those are just the remainders that some total count would leave.
-- `new` accepts every ratio whose denominator is positive. An `Invalid` blames the number that's wrong.
+- `new` accepts every ratio whose denominator is positive. An `Invalid` names the first check that
+  failed: the denominator, the remainder's range, or whether the ratio can leave it.
 - A scaler that's written in a record beside its total, as JSON or as bytes, reads back the same.
   That's proved for a record like the example's. Any other record writes the same three numbers, and
   accepts just those that `resume` does.
 - `scale` only takes its slow path when the estimate misses.
 - `new`, `scale`, `save` and `resume` never panic, and always end. The compiler checks that they don't
-  allocate.
+  allocate, though not in a JavaScript build.
 
 ## What's only tested
 

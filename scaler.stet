@@ -169,7 +169,7 @@ pub Scaler is StandIn {
   }
 
   fn from_stand_in(take snapshot: Snapshot) -> Scaler? {
-    // A damaged record is refused, and never mended into some other scaler.
+    // Impossible numbers are refused, and never mended into some other scaler.
     claim (result is not none) == is_possible(snapshot)
     claim if result is some(scaler) { scaler.save() == snapshot }
 
