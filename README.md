@@ -76,7 +76,8 @@ stop at the package's edge: adding up the results, and storing what's saved, are
 - A scaler that's written in a record beside its total, as JSON or as bytes, reads back the same.
   That's proved for a record like the example's. Any other record writes the same three numbers, and
   accepts just those that `resume` does.
-- `scale` only takes its slow path when the estimate misses.
+- `scale` never divides if the count times each of the ratio's numbers is within 2^62 of zero. On the
+  demo's drum, that's any reading of up to 461 million pulses.
 - `new`, `scale`, `save` and `resume` never panic, and always end. The compiler checks that they don't
   allocate, though not in a JavaScript build.
 
@@ -85,7 +86,7 @@ stop at the package's edge: adding up the results, and storing what's saved, are
 - The exact JSON and bytes that a scaler is written as, and that a record which lacks one of its
   numbers is refused.
 - The wording of each refusal.
-- That the estimate hits on a drum's readings. The answers are proved whether it hits or misses, and
+- That `scale` seldom divides on longer counts. The answers are proved whether it does or not, and
   are also compared with a model that converts all the pulses at once in big integers.
 - That a scaler is five words, and holds no other memory. test/size.stet measures one.
 - The example above. test/readme.sh runs it in a new project, and compares what it prints with its

@@ -56,3 +56,37 @@ pub proof fn estimate_is_close(ratio: FixedRatio, numerator: Int, denominator: I
     prove 0 <= dropped * denominator <= (1 << 64) * denominator
   }
 }
+
+// The count times either of the ratio's numbers is within 2^62 of zero.
+pub spec fn is_short(count: Int, numerator: Int, denominator: Int) -> Bool {
+  -(1 << 62) <= count * numerator <= 1 << 62 and -(1 << 62) <= count * denominator <= 1 << 62
+}
+
+// A short count has an estimate, which leaves over between none and one whole denominator.
+pub proof fn short_estimate_hits(ratio: FixedRatio, numerator: Int, denominator: Int, count: Int) {
+  require ratio.stands_for(numerator, denominator)
+  claim if is_short(count, numerator, denominator) {
+    ratio.times(count) is some(units)
+      and 0 <= count * numerator - units * denominator <= denominator
+      and -(1 << 62) - 1 <= units <= 1 << 62
+  }
+
+  if is_short(count, numerator, denominator) {
+    prove -(1 << 62) <= count <= 1 << 62
+    prove min(numerator, 0) <= ratio.whole <= max(numerator, 0)
+    prove -(1 << 62) <= count * ratio.whole <= 1 << 62
+    prove -(1 << 125) <= count * ratio.fraction <= 1 << 125
+    prove ratio.times(count) is not none
+    if ratio.times(count) is some(units) {
+      ratio_error = numerator * (1 << 64) - ratio.scaled() * denominator
+      dropped = count * ratio.scaled() - units * (1 << 64)
+      prove (count * numerator - units * denominator) * (1 << 64)
+        == count * ratio_error + dropped * denominator
+
+      // The ratio's own error is too small to move what's left over past a whole number.
+      prove -(1 << 62) <= count * ratio_error <= 1 << 62
+      prove 0 <= dropped * denominator <= (1 << 64) * denominator
+      prove 0 <= count * numerator - units * denominator <= denominator
+    }
+  }
+}

@@ -7,7 +7,7 @@
 
 pub module
 
-import ./fixed_ratio { FixedRatio, estimate_is_close }
+import ./fixed_ratio { FixedRatio, estimate_is_close, is_short, short_estimate_hits }
 import ./remainders { remainder_step }
 
 must not panic
@@ -100,6 +100,10 @@ inline fn Scaler.divide_by_estimate(self, count: Int) -> (Int, Int)? {
     units * @denominator + rest == count * @numerator and 0 <= rest <= @denominator
   }
 
+  // Always returning none would give right answers too, but slowly.
+  claim if is_short(count, @numerator, @denominator) { result is not none }
+
+  proof short_estimate_hits(@ratio, @numerator, @denominator, count)
   units = try @ratio.times(count)
   if not (-max_result <= units < max_result) { return none }
 

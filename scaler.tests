@@ -251,8 +251,17 @@ test "an estimate that misses, too low or too high, is caught" {
   }
 }
 
-// A bad estimate would still give right answers, so only this test would notice it.
 test "a drum's readings need no division" {
   scaler = Scaler.new(each(12_566_371, -3, 7_500_000_000, 987_654_321_012), 10_000_000_000)
   for count in -2000..=2000 { expect scaler.divide_by_estimate(count) is not none }
+}
+
+// Most of these are too long for the proof that the estimate hits, and a miss still gives the right
+// answer, so only this test would notice if they all took the slow path.
+test "counts of up to 48 bits seldom need a division" {
+  scaler = Scaler.new(each(12_566_371, -3, 7_500_000_000, 987_654_321_012), 10_000_000_000)
+  bits = each(32, 40, 48)
+  var rng = random.new(1)
+  counts = List.filled_by(1000, _ => Int.wrap(rng.next()) >> (64 - bits))
+  expect counts.count(count => scaler.divide_by_estimate(count) is none) <= 1
 }
