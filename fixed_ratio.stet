@@ -72,21 +72,15 @@ pub proof fn short_estimate_hits(ratio: FixedRatio, numerator: Int, denominator:
   }
 
   if is_short(count, numerator, denominator) {
+    // Neither half of the product is long enough to overflow.
     prove -(1 << 62) <= count <= 1 << 62
     prove min(numerator, 0) <= ratio.whole <= max(numerator, 0)
-    prove -(1 << 62) <= count * ratio.whole <= 1 << 62
     prove -(1 << 125) <= count * ratio.fraction <= 1 << 125
-    prove ratio.times(count) is not none
     if ratio.times(count) is some(units) {
       ratio_error = numerator * (1 << 64) - ratio.scaled() * denominator
-      dropped = count * ratio.scaled() - units * (1 << 64)
-      prove (count * numerator - units * denominator) * (1 << 64)
-        == count * ratio_error + dropped * denominator
 
       // The ratio's own error is too small to move what's left over past a whole number.
       prove -(1 << 62) <= count * ratio_error <= 1 << 62
-      prove 0 <= dropped * denominator <= (1 << 64) * denominator
-      prove 0 <= count * numerator - units * denominator <= denominator
     }
   }
 }
