@@ -64,7 +64,7 @@ stop at the package's edge: adding up the results, and storing what's saved, are
 - If a count is accepted then so is its opposite, which takes back the result and restores the state
   exactly. (-2^63 has no opposite.) Any accepted counts that add up to zero do the same.
 - A count is refused exactly when its result is beyond 2^63 - 1 in either direction, and then nothing
-  changes.
+  changes. A ratio that's at least 0 and below 1, as a drum's is, refuses no count.
 - With a ratio that isn't negative, paying out never shortens the cable, and hauling back never
   lengthens it.
 - Two scalers are `==` exactly when their three numbers are the same.

@@ -68,7 +68,7 @@ pub fn follows_the_drum(before: Scaler, count: Int) -> Bool {
 
 // A scaler whose counts are worth less than a unit each, as a drum's pulses are, refuses nothing.
 pub fn small_ratio_is_never_refused(before: Scaler, count: Int) -> Bool {
-  require 0 <= before.numerator < before.denominator, count > Int.min_value()
+  require 0 <= before.numerator < before.denominator
   claim result
 
   var scaler = copy before
