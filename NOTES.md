@@ -8,6 +8,17 @@
   1 for the ratio 6/16. The spec leaves resuming to the builder. The package refuses it, by rule 4,
   since it shows that a snapshot was damaged. A caller who makes up a snapshot, to start partway
   through a unit, has to choose a multiple of the ratio's common factor.
+- **Should a saved scaler have a checksum?** It has none, so most damage to a number's digits gives
+  another valid scaler, which then counts wrongly with no warning. Adding one would change the
+  format that callers have saved. For now, protecting it is left to the caller's storage.
+- **Should a scaler or a snapshot be writable as JSON or bytes by itself?** For now it has to be in
+  a caller's record, which is where its total belongs too. `Snapshot is Json, Bytes` would allow it
+  and leave saved data the same, but callers who have recorded their saved types would have to run
+  `stet accept` again.
+- **Does "a result too large to represent" include the running total?** The package takes it to
+  mean one call's result, and leaves the total to the caller. So a total that overflows does so in
+  the caller's code, after the scaler has moved on. Refusing that reading would take a scaler that
+  holds the total too.
 
 ## Rules that must always hold
 1. However I split my pulses among calls, the metres that I get add up to all the pulses converted

@@ -32,12 +32,19 @@ fn main() {
 | `Scaler.new(numerator, denominator)` | Makes a scaler with nothing carried. The numerator is any Int. It fails with `Invalid` unless the denominator is positive. |
 | `scale(count)` | Takes any Int, and returns how many whole units the total has moved by. It fails with `TooLarge` if that's beyond `max_result`, which is 2^63 - 1, in either direction. |
 | `numerator`, `denominator`, `remainder` | Can be read. `remainder / denominator` of a unit is being carried. |
-| `save()` | Returns those three numbers as a `Snapshot`, to store however you like. |
+| `save()` | Returns those three numbers as a `Snapshot`, for you to store. |
 | `Scaler.resume(snapshot)` | Carries on from one. It fails with `Invalid` if no scaler could have saved it. |
 
 You keep the total. It's rounded toward minus infinity, so a total of -3/8 counts as -1.
+`TooLarge` is only about one call's result. If your total could outgrow an Int, keep it in an i128,
+or the example's `+=` will panic.
+
+To write a scaler or a snapshot as JSON or bytes, put it in a record of your own, as the example
+does. `json.encode` and `bytes.encode` don't take either one by itself.
+
 A snapshot is refused if its ratio can't leave its remainder, as 6/16 can't leave an odd one. It has
-no checksum, so damage that turns it into some other scaler's snapshot isn't noticed.
+no checksum, so damage that turns it into some other scaler's snapshot isn't noticed. That includes
+passing its JSON through a program that rounds numbers beyond 2^53, as JavaScript does.
 
 ## The demo
 
@@ -79,13 +86,15 @@ stop at the package's edge: adding up the results, and storing what's saved, are
 - `scale` never divides if the count times each of the ratio's numbers is within 2^62 of zero. On the
   demo's drum, that's any reading of up to 461 million pulses.
 - `new`, `scale`, `save` and `resume` never panic, and always end. The compiler checks that they don't
-  allocate, though not in a JavaScript build.
+  allocate, but only in this package's own native build. To check yours, put `claim never allocates`
+  on the function that calls them.
 
 ## What's only tested
 
 - The exact JSON and bytes that a scaler is written as, and that a record which lacks one of its
   numbers is refused.
 - The wording of each refusal.
+- That the names above are public. tests/caller.tests uses them as a caller would.
 - That `scale` seldom divides on longer counts. The answers are proved whether it does or not, and
   are also compared with a model that converts all the pulses at once in big integers.
 - That a scaler is five words, and holds no other memory. test/size.stet measures one.
