@@ -1,36 +1,45 @@
 # Notes
 
 ## Open questions about the spec
-- **Is -2^63 "too large to represent"?** It fits in 64 bits, but 2^63 doesn't, so cable that was
-  hauled back by that much could never be paid out again. The package refuses it, which makes
-  results run from -(2^63 - 1) to 2^63 - 1.
-- **Should a remainder that's in range, but that its ratio can't leave, be refused?** An example is
-  1 for the ratio 6/16. The spec leaves resuming to the builder. The package refuses it, by rule 4,
-  since it shows that a snapshot was damaged. A caller who makes up a snapshot, to start partway
-  through a unit, has to choose a multiple of the ratio's common factor.
-- **Should a saved scaler have a checksum?** It has none, so most damage to a number's digits gives
-  another valid scaler, which then counts wrongly with no warning. Adding one would change the
-  format that callers have saved. For now, protecting it is left to the caller's storage.
-- **Should a scaler or a snapshot be writable as JSON or bytes by itself?** For now it has to be in
-  a caller's record, which is where its total belongs too. `Snapshot is Json, Bytes` would allow it
-  and leave saved data the same, but callers who have recorded their saved types would have to run
-  `stet accept` again.
-- **Does "a result too large to represent" include the running total?** The package takes it to
-  mean one call's result, and leaves the total to the caller. So a total that overflows does so in
-  the caller's code, after the scaler has moved on. Refusing that reading would take a scaler that
-  holds the total too.
+- **Must a reader of bytes say why it refuses them?** `bytes.try_decode` can only return none. So a
+  cable counter is written as a snapshot, whose numbers are checked by `resume`, which says what's
+  wrong. That leaves bytes that aren't a snapshot at all, or list more splices than one can hold.
+  Those are refused with no reason, though the same faults in JSON get one.
 
 ## Rules that must always hold
+### The scaler
 1. However I split my pulses among calls, the metres that I get add up to all the pulses converted
    at once and rounded down. That's toward minus infinity, even when I've hauled back past zero.
 2. If I pay out some pulses and haul the same number back, in either order, I get my metres back
    and the scaler is exactly as it was.
-3. A reading is refused only if its result is too large to represent, and a refused reading changes
-   nothing.
+3. A reading is refused only if its own result is beyond 2^63 - 1 in either direction, and a refused
+   reading changes nothing.
 4. A scaler that I save and resume carries on as if it had never stopped, and I can't resume one
    from numbers that no scaler could have had.
 5. No reading crashes my program, hangs it or allocates memory.
 
+### The cable counter
+6. The total is the exact length at the present position, added up over the stretches and rounded
+   down once, however the readings were split and wherever they have been.
+7. With no splice marked in between, accepted readings that add up to zero leave the counter exactly
+   as it was, across splices too.
+8. A counter that I save and resume carries on as if it had never stopped, and I can't resume one
+   from numbers that no counter could have had.
+9. Marking a splice moves neither the total nor the fraction carried. It forgets every splice at or
+   beyond the present position, and is refused if it would leave more than 100.
+10. A reading is refused only if the position, the total or the move would be beyond 2^63 - 1 in
+    either direction. One that crosses no splice takes no longer for there being many.
+11. The pulses to go lead to the lowest position whose total is at least the metres that I gave, and
+    are refused just when no single accepted reading could get there.
+12. Every refusal says why, and changes nothing.
+13. Nothing that a counter does crashes my program or hangs it, and only writing and reading JSON or
+    bytes allocates memory.
+
 ## Other rules
-- A ratio is kept as it was given, and isn't reduced. Scalers for 3/8 and 6/16 give the same
-  results, but their remainders differ and they aren't equal.
+- A ratio is kept as it was given, and isn't reduced. Scalers or counters for 3/8 and 6/16 give the
+  same results, but their remainders differ and they aren't equal.
+- A splice that repeats the numerator before it is still a splice, and counts toward the 100.
+- If the lowest position with enough metres is below -(2^63 - 1), the pulses to go are refused,
+  even though higher positions have enough too.
+- If several things are too large at once, a counter's refusal names the first of the position, the
+  total, the move and the count.
