@@ -1,0 +1,117 @@
+// Counts a cable that's spliced from several types, so that a pulse is worth more on some stretches
+// than on others.
+//
+//     var cable = CableCounter.new(3, 8)  // A pulse is 3/8 of a metre.
+//     cable.read(5)                       // This is 1, and 7/8 is carried.
+//     cable.mark_splice(4)                // Beyond here, a pulse is 4/8 of a metre.
+//     cable.read(1)                       // This is 1, and 3/8 is carried.
+
+pub module
+
+import ./splices as splice_list
+import ./stretches { walk }
+
+must not panic
+
+pub type Splice = splice_list.Splice
+pub type Splices = splice_list.Splices
+pub const max_splices = splice_list.max_splices
+
+// The position is in pulses, and the length there is total + remainder / denominator metres.
+pub type CableCounter {
+  pub readonly first_numerator: Int,
+  pub readonly denominator: Int,
+  pub readonly position: Int,
+  pub readonly total: Int,
+  pub readonly remainder: Int,
+  // How many splices are before the position. It's kept so that a reading needn't search for it.
+  stretch: Int,
+  marked: Splices,
+}
+
+pub CableCounter is Equal
+
+// Why a call was refused. A refused call changes nothing.
+pub type Refusal =
+  | numerator_not_positive
+  | denominator_not_positive
+  | too_many_splices
+  | position_too_large
+  | total_too_large
+  | move_too_large
+
+Refusal is Shown {
+  fn text(self) -> Text {
+    match self {
+      :numerator_not_positive => "a cable's numerator must be at least 1"
+      :denominator_not_positive => "a cable's denominator must be at least 1"
+      :too_many_splices => "a cable can't have more than {max_splices} splices"
+      :position_too_large => "the position would be more than 2^63 - 1 pulses from zero"
+      :total_too_large => "the total would be more than 2^63 - 1 metres from zero"
+      :move_too_large => "the total would move by more than 2^63 - 1 metres in one reading"
+    }
+  }
+}
+
+// Makes a counter at position 0. Before the first splice, and below zero too, each pulse is worth
+// numerator / denominator metres.
+pub fn CableCounter.new(numerator: Int, denominator: Int) -> CableCounter fails Refusal {
+  if numerator <= 0 { fail :numerator_not_positive }
+  if denominator <= 0 { fail :denominator_not_positive }
+  CableCounter {
+    first_numerator: numerator,
+    denominator,
+    position: 0,
+    total: 0,
+    remainder: 0,
+    stretch: 0,
+    marked: Splices.new(),
+  }
+}
+
+// The splices in order of position, including any that are ahead.
+pub fn CableCounter.splices(self) -> [Splice] { @marked.items() }
+
+// Gives a new numerator to all the cable beyond the present position, and forgets every splice
+// that's at or beyond it.
+pub fn CableCounter.mark_splice(edit self, numerator: Int) fails Refusal {
+  if numerator <= 0 { fail :numerator_not_positive }
+  if @stretch == max_splices { fail :too_many_splices }
+  @marked.replace_from(@stretch, Splice { position: @position, numerator })
+}
+
+// Adds some pulses, which are negative for cable that's hauled back, and returns how many whole
+// metres the total has moved by. The total is rounded toward minus infinity.
+pub fn CableCounter.read(edit self, count: Int) -> Int fails Refusal {
+  place = @place_at(i128(@position) + count)
+  moved = @metres_to(place)
+  @go_to(place)
+  moved
+}
+
+// The part of a counter that a reading changes.
+data Place { position: Int, total: Int, remainder: Int, stretch: Int }
+
+fn CableCounter.place_at(self, wide_position: i128) -> Place fails Refusal {
+  position = narrowed(wide_position) else fail :position_too_large
+  walked = walk(@first_numerator, @splices(), @stretch, @position, position)
+  owed = walked.length + @remainder
+  total = narrowed(@total + owed.floor_div(@denominator)) else fail :total_too_large
+  Place { position, total, remainder: Int(owed.floor_mod(@denominator)), stretch: walked.stretch }
+}
+
+fn CableCounter.metres_to(self, place: Place) -> Int fails Refusal {
+  narrowed(i128(place.total) - @total) else fail :move_too_large
+}
+
+fn CableCounter.go_to(edit self, place: Place) {
+  @position = place.position
+  @total = place.total
+  @remainder = place.remainder
+  @stretch = place.stretch
+}
+
+// The smallest Int is left out, as it is from a scaler's results, because it has no opposite.
+fn narrowed(wide: i128) -> Int? {
+  if -Int.max_value() <= wide <= Int.max_value() { Int(wide) } else { none }
+}

@@ -1,0 +1,158 @@
+const largest = Int.max_value()
+const smallest = Int.min_value()
+
+// The position, the total and what's carried.
+fn CableCounter.state(self) -> (Int, Int, Int) { (@position, @total, @remainder) }
+
+fn CableCounter.splice_pairs(self) -> List<(Int, Int)> {
+  @splices().map(splice => (splice.position, splice.numerator))
+}
+
+// This is at position 15, and has gone from 3/8 to 4/8 at position 5.
+fn spliced_once() -> CableCounter {
+  var cable = CableCounter.new(3, 8)
+  _ = cable.read(5)
+  cable.mark_splice(4)
+  _ = cable.read(10)
+  cable
+}
+
+// This has a splice at each position from 1 to 100, and is at the last of them.
+fn full_of_splices() -> CableCounter {
+  var cable = CableCounter.new(3, 8)
+  for _ in 0..100 {
+    _ = cable.read(1)
+    cable.mark_splice(4)
+  }
+
+  cable
+}
+
+test "a splice keeps the fraction carried, even one that its own ratio couldn't leave" {
+  var cable = CableCounter.new(3, 8)
+  expect cable.state() == (0, 0, 0) and cable.splices().is_empty()
+  expect cable.read(5) == 1 and cable.state() == (5, 1, 7)
+  cable.mark_splice(4)
+  expect cable.state() == (5, 1, 7)
+  expect cable.read(1) == 1 and cable.state() == (6, 2, 3)
+  expect cable.read(9) == 4 and cable.state() == (15, 6, 7)
+  expect cable == spliced_once()
+}
+
+test "a splice stays when it's hauled back, and applies again when it's paid out" {
+  var cable = spliced_once()
+  expect cable.read(-12) == -5 and cable.state() == (3, 1, 1)
+  expect cable.splice_pairs() == [(5, 4)]
+  expect cable.read(12) == 5 and cable == spliced_once()
+  expect cable.read(-16) == -7 and cable.state() == (-1, -1, 5)
+}
+
+test "a repair forgets the splices beyond it" {
+  var cable = CableCounter.new(3, 8)
+  for numerator in [4, 6] {
+    _ = cable.read(10)
+    cable.mark_splice(numerator)
+  }
+
+  _ = cable.read(10)
+  expect cable.state() == (30, 16, 2)
+  expect cable.read(-15) == -10
+  cable.mark_splice(5)
+  expect cable.splice_pairs() == [(10, 4), (15, 5)]
+  expect cable.read(15) == 9 and cable.state() == (30, 15, 5)
+  expect cable.read(-30) == -15 and cable.state() == (0, 0, 0)
+}
+
+test "forgotten splices leave no trace" {
+  var repaired = full_of_splices(), plain = CableCounter.new(3, 8)
+  _ = repaired.read(-99)
+  repaired.mark_splice(5)
+  _ = plain.read(1)
+  plain.mark_splice(5)
+  expect repaired == plain
+}
+
+test "a splice below zero changes the length at zero" {
+  var cable = CableCounter.new(3, 8)
+  expect cable.read(-4) == -2 and cable.state() == (-4, -2, 4)
+  cable.mark_splice(7)
+  expect cable.read(4) == 4 and cable.state() == (0, 2, 0)
+  expect cable.read(-6) == -5 and cable.state() == (-6, -3, 6)
+}
+
+test "a crossing has armoured cable at both ends" {
+  var cable = CableCounter.new(12_723_450, 10_000_000_000)
+  expect cable.read(100_000_000) == 127_234
+  cable.mark_splice(12_619_778)
+  _ = cable.read(4_000_000_000)
+  expect cable.total == 5_175_145
+  cable.mark_splice(12_723_450)
+  _ = cable.read(80_000_000)
+  expect cable.total == 5_276_933
+  expect cable.read(-100_000_000) == -127_027
+  expect cable.total == 5_149_906 and cable.remainder == 1_440_000_000
+}
+
+test "a reading is refused if the total would be too large" {
+  sign = each(1, -1)
+  var cable = CableCounter.new(3, 2)
+  expect cable.read(sign * (1 << 62)) == sign * 6_917_529_027_641_081_856
+  before = cable
+  expect cable.read(sign * (1 << 61)) fails :total_too_large
+
+  // This takes the position out of range too, and that's named first.
+  expect cable.read(sign * (1 << 62)) fails :position_too_large
+  expect cable == before
+}
+
+test "a reading is refused if the position would be too large" {
+  var cable = CableCounter.new(1, 8)
+  expect cable.read(smallest) fails :position_too_large
+  expect cable.read(largest) == (1 << 60) - 1
+  before = cable
+  expect cable.read(1) fails :position_too_large
+  expect cable == before
+  expect cable.read(smallest) == -(1 << 60) and cable.position == -1
+}
+
+test "a reading is refused if the move would be too large, though the total would fit" {
+  var cable = CableCounter.new(1, 1)
+  expect cable.read(1) == 1
+  before = cable
+  expect cable.read(smallest) fails :move_too_large
+  expect cable == before
+}
+
+test "a numerator and a denominator have to be positive" {
+  bad = each(0, -3, smallest)
+  expect CableCounter.new(bad, 8) fails :numerator_not_positive
+  expect CableCounter.new(3, bad) fails :denominator_not_positive
+
+  var cable = full_of_splices()
+  _ = cable.read(-50)
+  before = cable
+  expect cable.mark_splice(bad) fails :numerator_not_positive
+  expect cable == before
+}
+
+test "a mark is refused only if it would leave more than 100 splices" {
+  var cable = full_of_splices()
+  _ = cable.read(1)
+  before = cable
+  expect cable.mark_splice(5) fails :too_many_splices
+  expect cable == before
+  _ = cable.read(-1)
+  cable.mark_splice(5)
+  expect cable.splices().size == 100 and cable.splice_pairs().last() == (100, 5)
+}
+
+fn wording(refusal: Refusal) -> Text { "{refusal}" }
+
+test wording {
+  :numerator_not_positive   => "a cable's numerator must be at least 1"
+  :denominator_not_positive => "a cable's denominator must be at least 1"
+  :too_many_splices         => "a cable can't have more than 100 splices"
+  :position_too_large       => "the position would be more than 2^63 - 1 pulses from zero"
+  :total_too_large          => "the total would be more than 2^63 - 1 metres from zero"
+  :move_too_large           => "the total would move by more than 2^63 - 1 metres in one reading"
+}
