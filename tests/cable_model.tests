@@ -1,0 +1,147 @@
+// Compares the cable counter with a slow model that's written from its rules. The model carries
+// nothing from one reading to the next, and measures the whole cable in big integers each time.
+import big { Integer }
+import cable_counter { CableCounter, Refusal, Splice }
+import random
+
+const largest = Int.max_value()
+const smallest = Int.min_value()
+
+data Model { numerator: Int, denominator: Int, position: Int = 0, splices: List<Splice> = [] }
+
+fn big(n: Int) -> Integer { Integer.from_int(n) }
+fn is_in_range(n: Integer) -> Bool { n.abs().to_int() is not none }
+
+// Each splice adds what its numerator has gained on the one before, for every pulse beyond it.
+fn Model.length_at(self, position: Integer) -> Integer {
+  var length = position.mul_int(@numerator), previous = @numerator
+  for splice in @splices {
+    beyond = position.sub_int(splice.position)
+    if beyond.sign() > 0 {
+      length = length.add(beyond.mul_int(splice.numerator - previous))
+    }
+
+    previous = splice.numerator
+  }
+
+  length
+}
+
+fn Model.total_at(self, position: Integer) -> Integer {
+  (@length_at(position).div_rem_floor(big(@denominator)) else panic("it divides by 0")).quotient
+}
+
+fn Model.move_to(self, position: Integer) -> Integer {
+  @total_at(position).sub(@total_at(big(@position)))
+}
+
+fn Model.refusal_to_reach(self, position: Integer) -> Refusal? {
+  if not is_in_range(position) { return :position_too_large }
+  if not is_in_range(@total_at(position)) { return :total_too_large }
+  if not is_in_range(@move_to(position)) { return :move_too_large }
+  none
+}
+
+// The counter and the model, which are given the same calls.
+type Pair { cable: CableCounter, model: Model }
+
+fn Pair.new(numerator: Int, denominator: Int) -> Pair {
+  Pair { cable: CableCounter.new(numerator, denominator), model: Model { numerator, denominator } }
+}
+
+fn Pair.read(edit self, count: Int) {
+  position = big(@model.position).add_int(count)
+  var refusal: Refusal? = none
+  moved = @cable.read(count) catch e {
+    refusal = e
+    0
+  }
+
+  expect refusal == @model.refusal_to_reach(position)
+  if refusal is none {
+    expect big(moved) == @model.move_to(position)
+    @model.position += count
+  }
+
+  @expect_agreement()
+}
+
+fn Pair.mark(edit self, numerator: Int) {
+  splices = @model.splices.filter(splice => splice.position < @model.position)
+    + [Splice { position: @model.position, numerator }]
+  if numerator < 1 {
+    expect @cable.mark_splice(numerator) fails :numerator_not_positive
+  } else if splices.size > 100 {
+    expect @cable.mark_splice(numerator) fails :too_many_splices
+  } else {
+    @cable.mark_splice(numerator)
+    @model.splices = splices
+  }
+
+  @expect_agreement()
+}
+
+fn Pair.expect_agreement(self) {
+  here = big(@model.position)
+  expect @cable.position == @model.position and @cable.splices() == @model.splices
+  expect big(@cable.total) == @model.total_at(here)
+  expect big(@cable.total).mul_int(@model.denominator).add_int(@cable.remainder)
+    == @model.length_at(here)
+}
+
+type Positive = Int where it > 0
+type Step = reading(Int) | mark(Int)
+
+test "it agrees with the model" (numerator: Positive, denominator: Positive, steps: List<Step>) {
+  var pair = Pair.new(numerator, denominator)
+  for step in steps {
+    match step {
+      :reading(count) => pair.read(count)
+      :mark(spliced) => pair.mark(spliced)
+    }
+  }
+}
+
+// Short readings often end exactly on a splice, or one pulse from it.
+test "it agrees with the model on a short cable" (seed: Int) {
+  var rng = random.new(seed)
+  var pair = Pair.new(rng.between(1, 9), rng.between(1, 9))
+  for _ in 0..40 {
+    pair.read(rng.between(-5, 6))
+    if rng.below(3) == 0 { pair.mark(rng.between(0, 9)) }
+  }
+}
+
+test "it agrees with the model on a cable that's full of splices" {
+  var rng = random.new(1), pair = Pair.new(3, 8)
+  pair.read(-100)
+  for _ in 0..105 {
+    pair.read(rng.between(1, 3))
+    pair.mark(rng.between(1, 20))
+  }
+
+  expect pair.model.splices.size == 100
+  for _ in 0..50 { pair.read(rng.between(-120, 130) - pair.model.position) }
+}
+
+// Generated Ints lean toward small numbers. Half of these are ones where a sum or a product
+// is on the edge of overflowing.
+fn of_any_length(edit rng: random.Rng) -> Int {
+  edges = [0, 1, -1, 2, 1 << 62, -(1 << 62), largest - 1, largest, -largest, smallest]
+  if rng.below(2) == 0 {
+    edges[rng.below(edges.size)]
+  } else {
+    Int.wrap(rng.next()) >> rng.below(64)
+  }
+}
+
+fn positive_of_any_length(edit rng: random.Rng) -> Int { max(1, of_any_length(edit rng) & largest) }
+
+test "it agrees with the model on numbers of every length" (seed: Int) {
+  var rng = random.new(seed)
+  var pair = Pair.new(positive_of_any_length(edit rng), positive_of_any_length(edit rng))
+  for _ in 0..40 {
+    pair.read(of_any_length(edit rng))
+    if rng.below(3) == 0 { pair.mark(positive_of_any_length(edit rng)) }
+  }
+}
