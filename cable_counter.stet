@@ -9,7 +9,7 @@
 pub module
 
 import ./splices as splice_list
-import ./stretches { walk }
+import ./stretches { position_reaching, walk }
 
 must not panic
 
@@ -39,6 +39,7 @@ pub type Refusal =
   | position_too_large
   | total_too_large
   | move_too_large
+  | count_too_large
 
 Refusal is Shown {
   fn text(self) -> Text {
@@ -49,6 +50,7 @@ Refusal is Shown {
       :position_too_large => "the position would be more than 2^63 - 1 pulses from zero"
       :total_too_large => "the total would be more than 2^63 - 1 metres from zero"
       :move_too_large => "the total would move by more than 2^63 - 1 metres in one reading"
+      :count_too_large => "the pulses to go are too many for one 64-bit reading"
     }
   }
 }
@@ -87,6 +89,14 @@ pub fn CableCounter.read(edit self, count: Int) -> Int fails Refusal {
   moved = @metres_to(place)
   @go_to(place)
   moved
+}
+
+// The count from here to the lowest position whose total is at least this many metres, by the
+// splices marked so far. It may be zero or negative, and fails if `read` wouldn't accept it.
+pub fn CableCounter.pulses_to_go(self, metres: Int) -> Int fails Refusal {
+  place = @place_at(position_reaching(@first_numerator, @splices(), i128(metres) * @denominator))
+  _ = @metres_to(place)
+  Int.of(i128(place.position) - @position) else fail :count_too_large
 }
 
 // The part of a counter that a reading changes.

@@ -91,6 +91,7 @@ test "a crossing has armoured cable at both ends" {
   expect cable.total == 5_276_933
   expect cable.read(-100_000_000) == -127_027
   expect cable.total == 5_149_906 and cable.remainder == 1_440_000_000
+  expect cable.pulses_to_go(5_200_000) == 39_534_246
 }
 
 test "a reading is refused if the total would be too large" {
@@ -146,6 +147,39 @@ test "a mark is refused only if it would leave more than 100 splices" {
   expect cable.splices().size == 100 and cable.splice_pairs().last() == (100, 5)
 }
 
+test "the pulses to go lead to the lowest position with enough metres" {
+  cable = spliced_once()
+  expect [10, 6, 1, -1].map(metres => cable.pulses_to_go(metres)) == [7, -1, -12, -17]
+  expect cable == spliced_once()
+}
+
+test "the pulses to go allow for splices that are ahead" {
+  var cable = spliced_once()
+  _ = cable.read(-15)
+  expect cable.pulses_to_go(10) == 22 and cable.pulses_to_go(0) == 0
+}
+
+test "the pulses to go are refused if the position would be too large" {
+  cable = CableCounter.new(1, 8)
+  expect cable.pulses_to_go((1 << 60) - 1) == largest - 7
+  expect cable.pulses_to_go(each(1 << 60, -(1 << 60), largest, smallest)) fails :position_too_large
+}
+
+test "the pulses to go are judged by the total that they lead to, and not the one asked for" {
+  var cable = CableCounter.new(3, 1)
+  expect cable.pulses_to_go(largest) fails :total_too_large
+  expect cable.read(cable.pulses_to_go(smallest)) == smallest + 2
+  expect cable.pulses_to_go(1) fails :move_too_large
+}
+
+test "the pulses to go can be any 64-bit count, and no more" {
+  var cable = CableCounter.new(1, 8)
+  _ = cable.read(8)
+  expect cable.pulses_to_go(1 - (1 << 60)) == smallest
+  _ = cable.read(1)
+  expect cable.pulses_to_go(1 - (1 << 60)) fails :count_too_large
+}
+
 fn wording(refusal: Refusal) -> Text { "{refusal}" }
 
 test wording {
@@ -155,4 +189,5 @@ test wording {
   :position_too_large       => "the position would be more than 2^63 - 1 pulses from zero"
   :total_too_large          => "the total would be more than 2^63 - 1 metres from zero"
   :move_too_large           => "the total would move by more than 2^63 - 1 metres in one reading"
+  :count_too_large          => "the pulses to go are too many for one 64-bit reading"
 }

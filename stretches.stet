@@ -29,6 +29,22 @@ pub fn walk(first: Int, splices: [Splice], start_stretch: Int, start: Int, end: 
   Walk { stretch, length: length + (i128(end) - at) * numerator_in(first, splices, stretch) }
 }
 
+// The lowest position where the cable has at least this length. It may be too far off for an Int.
+pub fn position_reaching(first: Int, splices: [Splice], goal: i128) -> i128 {
+  // Stretch 0 is measured from position 0, even if a splice ends it before there.
+  var at = 0, length: i128 = 0, numerator = first
+  for splice in splices {
+    length_at_splice = length + (i128(splice.position) - at) * numerator
+    if length_at_splice >= goal { break }
+    at = splice.position
+    length = length_at_splice
+    numerator = splice.numerator
+  }
+
+  // Rounding the excess down rounds the shortfall up.
+  at - (length - goal).floor_div(numerator)
+}
+
 fn numerator_in(first: Int, splices: [Splice], stretch: Int) -> Int {
   require 0 <= stretch <= splices.size
 

@@ -42,6 +42,18 @@ fn Model.refusal_to_reach(self, position: Integer) -> Refusal? {
   none
 }
 
+// Searches by halves. No position with a total of 64 bits is as far off as 2^128.
+fn Model.lowest_position_with(self, metres: Int) -> Integer {
+  goal = big(metres).mul_int(@denominator)
+  var position = big(1).shl(128)
+  for bit in reverse 0..=128 {
+    lower = position.sub(big(1).shl(bit))
+    if @length_at(lower).compare(goal) >= 0 { position = lower }
+  }
+
+  position
+}
+
 // The counter and the model, which are given the same calls.
 type Pair { cable: CableCounter, model: Model }
 
@@ -81,6 +93,23 @@ fn Pair.mark(edit self, numerator: Int) {
   @expect_agreement()
 }
 
+fn Pair.ask(self, metres: Int) {
+  position = @model.lowest_position_with(metres)
+  var refusal: Refusal? = none
+  count = @cable.pulses_to_go(metres) catch e {
+    refusal = e
+    0
+  }
+
+  if @model.refusal_to_reach(position) is some(reason) {
+    expect refusal == reason
+  } else if position.sub_int(@model.position).to_int() is some(due) {
+    expect refusal is none and count == due
+  } else {
+    expect refusal == :count_too_large
+  }
+}
+
 fn Pair.expect_agreement(self) {
   here = big(@model.position)
   expect @cable.position == @model.position and @cable.splices() == @model.splices
@@ -90,7 +119,7 @@ fn Pair.expect_agreement(self) {
 }
 
 type Positive = Int where it > 0
-type Step = reading(Int) | mark(Int)
+type Step = reading(Int) | mark(Int) | ask(Int)
 
 test "it agrees with the model" (numerator: Positive, denominator: Positive, steps: List<Step>) {
   var pair = Pair.new(numerator, denominator)
@@ -98,6 +127,7 @@ test "it agrees with the model" (numerator: Positive, denominator: Positive, ste
     match step {
       :reading(count) => pair.read(count)
       :mark(spliced) => pair.mark(spliced)
+      :ask(metres) => pair.ask(metres)
     }
   }
 }
@@ -109,6 +139,7 @@ test "it agrees with the model on a short cable" (seed: Int) {
   for _ in 0..40 {
     pair.read(rng.between(-5, 6))
     if rng.below(3) == 0 { pair.mark(rng.between(0, 9)) }
+    if rng.below(8) == 0 { pair.ask(pair.cable.total + rng.between(-8, 8)) }
   }
 }
 
@@ -122,6 +153,7 @@ test "it agrees with the model on a cable that's full of splices" {
 
   expect pair.model.splices.size == 100
   for _ in 0..50 { pair.read(rng.between(-120, 130) - pair.model.position) }
+  for metres in -50..300 by 25 { pair.ask(metres) }
 }
 
 // Generated Ints lean toward small numbers. Half of these are ones where a sum or a product
@@ -143,5 +175,6 @@ test "it agrees with the model on numbers of every length" (seed: Int) {
   for _ in 0..40 {
     pair.read(of_any_length(edit rng))
     if rng.below(3) == 0 { pair.mark(positive_of_any_length(edit rng)) }
+    if rng.below(8) == 0 { pair.ask(of_any_length(edit rng)) }
   }
 }
