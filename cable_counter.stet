@@ -8,6 +8,8 @@
 
 pub module
 
+import bytes { Bytes }
+import json { Json }
 import ./splices as splice_list
 import ./stretches { position_reaching, walk }
 
@@ -40,6 +42,8 @@ pub type Refusal =
   | total_too_large
   | move_too_large
   | count_too_large
+  | splices_out_of_order
+  | splice_out_of_reach
 
 Refusal is Shown {
   fn text(self) -> Text {
@@ -51,6 +55,8 @@ Refusal is Shown {
       :total_too_large => "the total would be more than 2^63 - 1 metres from zero"
       :move_too_large => "the total would move by more than 2^63 - 1 metres in one reading"
       :count_too_large => "the pulses to go are too many for one 64-bit reading"
+      :splices_out_of_order => "each splice must be beyond the one before it"
+      :splice_out_of_reach => "a splice must be within 2^63 - 1 pulses and metres of zero"
     }
   }
 }
@@ -97,6 +103,38 @@ pub fn CableCounter.pulses_to_go(self, metres: Int) -> Int fails Refusal {
   place = @place_at(position_reaching(@first_numerator, @splices(), i128(metres) * @denominator))
   _ = @metres_to(place)
   Int.of(i128(place.position) - @position) else fail :count_too_large
+}
+
+// The whole of a counter, since its total and remainder follow from these. Reading one from JSON or
+// bytes doesn't check its numbers, so that `resume` can say what's wrong with them. The field names
+// are part of what callers have saved.
+pub data Snapshot { first_numerator: Int, denominator: Int, position: Int, splices: Splices }
+
+pub Snapshot is Json, Bytes { is_saved = true }
+
+pub fn CableCounter.save(self) -> Snapshot {
+  Snapshot {
+    first_numerator: @first_numerator,
+    denominator: @denominator,
+    position: @position,
+    splices: @marked,
+  }
+}
+
+// Makes a counter that carries on from a snapshot. It fails if no counter could have saved that
+// one.
+pub fn CableCounter.resume(snapshot: Snapshot) -> CableCounter fails Refusal {
+  // This lays the cable again. A move can be of any size, since it could have been many readings.
+  var cable = CableCounter.new(snapshot.first_numerator, snapshot.denominator)
+  for i, splice in snapshot.splices.items() {
+    if i > 0 and splice.position <= cable.position { fail :splices_out_of_order }
+    place = cable.place_at(splice.position) catch _ { fail :splice_out_of_reach }
+    cable.go_to(place)
+    cable.mark_splice(splice.numerator)
+  }
+
+  cable.go_to(cable.place_at(snapshot.position))
+  cable
 }
 
 // The part of a counter that a reading changes.

@@ -1,3 +1,7 @@
+import bytes
+import codec
+import json
+
 const largest = Int.max_value()
 const smallest = Int.min_value()
 
@@ -180,6 +184,79 @@ test "the pulses to go can be any 64-bit count, and no more" {
   expect cable.pulses_to_go(1 - (1 << 60)) fails :count_too_large
 }
 
+test "a counter carries on from JSON and from bytes, with the splice that was ahead" {
+  var cable = spliced_once()
+  _ = cable.read(-12)
+  cable = CableCounter.resume(json.decode<Snapshot>(json.encode(cable.save())))
+  cable = CableCounter.resume(try bytes.try_decode<Snapshot>(bytes.encode(cable.save())))
+  expect cable.state() == (3, 1, 1)
+  expect cable.read(12) == 5 and cable == spliced_once()
+  expect cable.read(-16) == -7 and cable.state() == (-1, -1, 5)
+}
+
+const saved_json =
+  `{"first_numerator":3,"denominator":8,"position":15,"splices":[{"position":5,"numerator":4}]}`
+
+// A round trip would survive a change of format, but what callers have already saved wouldn't.
+test "a snapshot's JSON and bytes stay the same" {
+  snapshot = spliced_once().save()
+  expect json.encode(snapshot) == saved_json and json.decode<Snapshot>(saved_json) == snapshot
+
+  saved_bytes = try codec.from_hex("849b024cad6dd745dd0308a1024e4a45dd04050f")
+  expect codec.hex(bytes.encode(snapshot)) == codec.hex(saved_bytes)
+  expect bytes.try_decode<Snapshot>(saved_bytes) == snapshot
+}
+
+test "a snapshot that has lost one of its fields is refused" {
+  name = each("first_numerator", "denominator", "position", "splices", "numerator")
+  expect json.try_decode<Snapshot>(saved_json.replace("\"{name}\"", `"other"`)) is none
+}
+
+// This has a Snapshot's format, and can hold any number of splices.
+data Unlimited is json.Json, bytes.Bytes {
+  first_numerator: Int = 3,
+  denominator: Int = 8,
+  position: Int = 100,
+  splices: List<Splice>,
+}
+
+test "a snapshot holds 100 splices, and no more" {
+  var written = Unlimited { splices: copy full_of_splices().splices() }
+  expect CableCounter.resume(json.decode<Snapshot>(json.encode(written))) == full_of_splices()
+  expect bytes.try_decode<Snapshot>(bytes.encode(written)) == full_of_splices().save()
+
+  written.splices.push(Splice { position: 101, numerator: 4 })
+  var message = "accepted"
+  _ = json.decode<Snapshot>(json.encode(written)) catch e { message = "{e}" }
+  expect message == `"splices": can't have more than 100 splices`
+  expect bytes.try_decode<Snapshot>(bytes.encode(written)) is none
+}
+
+// Each splice is a position and a numerator.
+fn refusal_to_resume(first: Int, denominator: Int, position: Int, pairs: [(Int, Int)]) -> Refusal? {
+  splices = Splices.of(pairs.map(pair => Splice { position: pair.0, numerator: pair.1 }))
+    else panic("there are too many")
+  snapshot = Snapshot { first_numerator: first, denominator, position, splices }
+  _ = CableCounter.resume(snapshot) catch e { return e }
+  none
+}
+
+test refusal_to_resume {
+  3, 8, 0, [(-5, 4), (9, 6)]                 => none
+  0, 8, 0, []                                => :numerator_not_positive
+  3, 0, 0, []                                => :denominator_not_positive
+  3, 8, 0, [(5, 4), (9, 0)]                  => :numerator_not_positive
+  3, 8, 0, [(9, 4), (5, 6)]                  => :splices_out_of_order
+  3, 8, 0, [(5, 4), (5, 6)]                  => :splices_out_of_order
+  3, 8, smallest, []                         => :position_too_large
+  3, 2, largest, []                          => :total_too_large
+  3, 8, 0, [(smallest, 4)]                   => :splice_out_of_reach
+  1, 1, 0, [(0, largest), (1, 1)]            => none
+  1, 1, 0, [(0, largest), (2, 1)]            => :splice_out_of_reach
+  1, 1, largest, [(-largest, 1)]             => none
+  1, largest, largest, [(-largest, largest)] => :total_too_large
+}
+
 fn wording(refusal: Refusal) -> Text { "{refusal}" }
 
 test wording {
@@ -190,4 +267,6 @@ test wording {
   :total_too_large          => "the total would be more than 2^63 - 1 metres from zero"
   :move_too_large           => "the total would move by more than 2^63 - 1 metres in one reading"
   :count_too_large          => "the pulses to go are too many for one 64-bit reading"
+  :splices_out_of_order     => "each splice must be beyond the one before it"
+  :splice_out_of_reach      => "a splice must be within 2^63 - 1 pulses and metres of zero"
 }

@@ -15,7 +15,15 @@ pub type Splices { slots: [Splice; max_splices], size: Int } where 0 <= size <= 
 
 pub Splices is Equal
 
-pub fn Splices.new() -> Splices { Splices { slots: [blank; max_splices], size: 0 } }
+internal fn Splices.new() -> Splices { Splices { slots: [blank; max_splices], size: 0 } }
+
+// Copies some splices, unless there are too many. Their numbers aren't checked here.
+pub fn Splices.of(items: [Splice]) -> Splices? {
+  if items.size > max_splices { return none }
+  var slots = [blank; max_splices]
+  slots[..items.size].copy_from(items)
+  Splices { slots, size: items.size }
+}
 
 pub fn Splices.items(self) -> [Splice] { @slots[..@size] }
 
@@ -26,4 +34,12 @@ internal fn Splices.replace_from(edit self, kept: Int, splice: Splice) {
   @slots[kept..@size].fill(blank)
   @slots[kept] = splice
   @size = kept + 1
+}
+
+// Formats write only the slots that are in use.
+pub Splices is StandIn {
+  rejection = "can't have more than 100 splices"
+
+  fn stand_in(self) -> List<Splice> { copy @items() }
+  fn from_stand_in(take items: List<Splice>) -> Splices? { Splices.of(items) }
 }

@@ -116,6 +116,7 @@ fn Pair.expect_agreement(self) {
   expect big(@cable.total) == @model.total_at(here)
   expect big(@cable.total).mul_int(@model.denominator).add_int(@cable.remainder)
     == @model.length_at(here)
+  expect CableCounter.resume(@cable.save()) == @cable
 }
 
 type Positive = Int where it > 0
