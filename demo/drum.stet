@@ -6,13 +6,21 @@ import random
 pub const ratio_metres = 12_566_371
 pub const ratio_pulses = 10_000_000_000
 
+// Cable goes round further out than the drum's rim, so the same pulses are more metres of it. The
+// armoured type is 50 mm thick, and the thin type 17 mm.
+pub table CableType | ratio_metres: Int {
+  armoured          | 12_723_450
+  thin              | 12_619_778
+}
+
 const readings_per_hour = 20 * 60 * 60
 
 // The swell pushes each reading up or down by as many as this many pulses.
 const swell = 15
 
 // A leg's pace is its average pulses in a reading. It's negative while the ship hauls cable back.
-pub data Leg { name: Text, hours: Int, pace: Int }
+// A leg may begin by splicing on another type.
+pub data Leg { name: Text, hours: Int, pace: Int, splice: CableType? = none }
 
 pub type Drum { sea: random.Rng }
 
