@@ -1,4 +1,5 @@
 // Times the package against the plain way, which divides a 128-bit number for each reading.
+import cable_counter { CableCounter }
 import random
 import scaler { Scaler }
 
@@ -28,6 +29,23 @@ fn total_by_dividing(numerator: Int, denominator: Int, counts: [Int]) -> i128 {
   total
 }
 
+// The readings go back and forth in the middle stretch of the cable, and never reach a splice.
+fn total_by_counter(numerator: Int, denominator: Int, splices: Int, counts: [Int]) -> i128 {
+  spacing = 1 << 32
+  var cable = CableCounter.new(numerator, denominator), total: i128 = 0
+  for _ in 0..splices {
+    _ = cable.read(spacing)
+    cable.mark_splice(numerator)
+  }
+
+  _ = cable.read(spacing / 2 - splices / 2 * spacing)
+  for _ in 0..passes {
+    for count in counts { total += cable.read(count) }
+  }
+
+  total
+}
+
 fn timed<E>(name: Str, work: fn() -> i128 fails E) fails E {
   start = Clock.monotonic()
   total = work()
@@ -45,5 +63,11 @@ fn main() {
     Console.print("A reading of {bits} bits")
     timed("scaler", () => total_by_scaler(numerator, denominator, counts))
     timed("dividing", () => total_by_dividing(numerator, denominator, counts))
+  }
+
+  counts = List.filled_by(readings_per_pass, _ => rng.between(-128, 127))
+  for splices in [0, 2, 100] {
+    Console.print("A reading of 8 bits, on a cable with {splices} splices")
+    timed("counter", () => total_by_counter(numerator, denominator, splices, counts))
   }
 }
