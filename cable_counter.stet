@@ -10,8 +10,11 @@ pub module
 
 import bytes { Bytes }
 import json { Json }
+import ./scaler { is_representable }
 import ./splices as splice_list
-import ./stretches { position_reaching, walk }
+import ./stretches {
+  is_cable, is_in, later_splices_dont_count, length_at, length_grows, position_reaching, walk,
+}
 
 must not panic
 
@@ -30,6 +33,14 @@ pub type CableCounter {
   stretch: Int,
   marked: Splices,
 }
+  claim 0 <= @remainder < @denominator and is_cable(@first_numerator, @marked.items())
+  claim @total * @denominator + @remainder
+    == length_at(@first_numerator, @marked.items(), @position)
+  claim is_representable(@position) and is_representable(@total)
+  claim is_in(@marked.items(), @stretch, @position)
+  claim every splice in @marked.items() {
+    is_in_reach(@first_numerator, @denominator, @marked.items(), splice.position)
+  }
 
 pub CableCounter is Equal
 
@@ -85,7 +96,19 @@ pub fn CableCounter.splices(self) -> [Splice] { @marked.items() }
 pub fn CableCounter.mark_splice(edit self, numerator: Int) fails Refusal {
   if numerator <= 0 { fail :numerator_not_positive }
   if @stretch == max_splices { fail :too_many_splices }
+  spec before = @marked.items()
   @marked.replace_from(@stretch, Splice { position: @position, numerator })
+
+  // The cable is as it was up to here.
+  spec after = @marked.items()
+  prove after[..@stretch] == before[..@stretch]
+  prove every splice in after {
+    length_at(@first_numerator, after, splice.position)
+      == length_at(@first_numerator, before, splice.position)
+  } by {
+    later_splices_dont_count(@first_numerator, before, @stretch, splice.position)
+    later_splices_dont_count(@first_numerator, after, @stretch, splice.position)
+  }
 }
 
 // Adds some pulses, which are negative for cable that's hauled back, and returns how many whole
@@ -141,9 +164,22 @@ pub fn CableCounter.resume(snapshot: Snapshot) -> CableCounter fails Refusal {
 data Place { position: Int, total: Int, remainder: Int, stretch: Int }
 
 fn CableCounter.place_at(self, wide_position: i128) -> Place fails Refusal {
+  claim (fails :position_too_large) == not is_representable(wide_position)
+  claim (fails :total_too_large)
+    == (is_representable(wide_position) and not is_representable(@total_at(wide_position)))
+  claim succeeds == (is_representable(wide_position) and is_representable(@total_at(wide_position)))
+  claim if succeeds {
+    result.position == wide_position
+      and result.total == @total_at(wide_position)
+      and @has_place(result)
+  }
+
   position = narrowed(wide_position) else fail :position_too_large
   walked = walk(@first_numerator, @splices(), @stretch, @position, position)
+  proof length_grows(@first_numerator, @splices(), @position, position)
   owed = walked.length + @remainder
+  prove @length(position) == @total * @denominator + owed
+  prove @total_at(position) == @total + owed.floor_div(@denominator)
   total = narrowed(@total + owed.floor_div(@denominator)) else fail :total_too_large
   Place { position, total, remainder: Int(owed.floor_mod(@denominator)), stretch: walked.stretch }
 }
@@ -153,6 +189,8 @@ fn CableCounter.metres_to(self, place: Place) -> Int fails Refusal {
 }
 
 fn CableCounter.go_to(edit self, place: Place) {
+  proved require @has_place(place)
+
   @position = place.position
   @total = place.total
   @remainder = place.remainder
@@ -162,4 +200,29 @@ fn CableCounter.go_to(edit self, place: Place) {
 // The smallest Int is left out, as it is from a scaler's results, because it has no opposite.
 fn narrowed(wide: i128) -> Int? {
   if -Int.max_value() <= wide <= Int.max_value() { Int(wide) } else { none }
+}
+
+// The rest of this file is only for the proofs.
+
+// The exact length at any position, in parts of the denominator, by the splices marked so far.
+pub spec fn CableCounter.length(self, position: Int) -> Int {
+  length_at(@first_numerator, @splices(), position)
+}
+
+pub spec fn CableCounter.total_at(self, position: Int) -> Int {
+  @length(position).floor_div(@denominator)
+}
+
+spec fn CableCounter.has_place(self, place: Place) -> Bool {
+  0 <= place.remainder < @denominator
+    and place.total * @denominator + place.remainder == @length(place.position)
+    and is_representable(place.position)
+    and is_representable(place.total)
+    and is_in(@splices(), place.stretch, place.position)
+}
+
+spec fn is_in_reach(first: Int, denominator: Int, splices: [Splice], position: Int) -> Bool {
+  denominator > 0
+    and is_representable(position)
+    and is_representable(length_at(first, splices, position).floor_div(denominator))
 }

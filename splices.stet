@@ -12,6 +12,7 @@ pub data Splice { position: Int, numerator: Int }
 const blank = Splice { position: 0, numerator: 0 }
 
 pub type Splices { slots: [Splice; max_splices], size: Int } where 0 <= size <= max_splices
+  claim every i in @size..max_splices { @slots[i] == blank }
 
 pub Splices is Equal
 
@@ -19,6 +20,9 @@ internal fn Splices.new() -> Splices { Splices { slots: [blank; max_splices], si
 
 // Copies some splices, unless there are too many. Their numbers aren't checked here.
 pub fn Splices.of(items: [Splice]) -> Splices? {
+  claim (result is not none) == (items.size <= 100)
+  claim if result is some(splices) { splices.items() == items }
+
   if items.size > max_splices { return none }
   var slots = [blank; max_splices]
   slots[..items.size].copy_from(items)
@@ -30,6 +34,7 @@ pub fn Splices.items(self) -> [Splice] { @slots[..@size] }
 // Keeps the first few splices, and puts this one in place of all the rest.
 internal fn Splices.replace_from(edit self, kept: Int, splice: Splice) {
   require 0 <= kept <= @size, kept < max_splices
+  claim @items() == (old self).items()[..kept] + [splice]
 
   @slots[kept..@size].fill(blank)
   @slots[kept] = splice

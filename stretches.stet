@@ -11,42 +11,174 @@ pub data Walk { stretch: Int, length: i128 }
 // Walks from a position in the given stretch to any other. It only looks at the splices that it
 // crosses, and the nearest one on each side.
 pub fn walk(first: Int, splices: [Splice], start_stretch: Int, start: Int, end: Int) -> Walk {
-  require 0 <= start_stretch <= splices.size
+  proved require is_cable(first, splices), is_in(splices, start_stretch, start)
+  claim is_in(splices, result.stretch, end)
+  claim result.length == length_at(first, splices, end) - length_at(first, splices, start)
 
   var stretch = start_stretch, at = start, length: i128 = 0
   while stretch < splices.size and splices[stretch].position < end {
+    invariant touches(splices, stretch, at)
+    invariant length == length_at(first, splices, at) - length_at(first, splices, start)
+
+    proof stretch_is_even(first, splices, stretch, at, splices[stretch].position)
+    proof length_grows(first, splices, start, splices[stretch].position)
     length += (i128(splices[stretch].position) - at) * numerator_in(first, splices, stretch)
     at = splices[stretch].position
     stretch += 1
   }
 
   while stretch > 0 and splices[stretch - 1].position >= end {
+    invariant touches(splices, stretch, at)
+    invariant stretch == splices.size or end <= splices[stretch].position
+    invariant length == length_at(first, splices, at) - length_at(first, splices, start)
+
+    proof stretch_is_even(first, splices, stretch, at, splices[stretch - 1].position)
+    proof length_grows(first, splices, start, splices[stretch - 1].position)
     length += (i128(splices[stretch - 1].position) - at) * numerator_in(first, splices, stretch)
     at = splices[stretch - 1].position
     stretch -= 1
   }
 
+  proof stretch_is_even(first, splices, stretch, at, end)
+  proof length_grows(first, splices, start, end)
   Walk { stretch, length: length + (i128(end) - at) * numerator_in(first, splices, stretch) }
 }
 
 // The lowest position where the cable has at least this length. It may be too far off for an Int.
 pub fn position_reaching(first: Int, splices: [Splice], goal: i128) -> i128 {
+  proved require is_cable(first, splices), is_measurable(goal)
+  proved require every splice in splices {
+    is_measurable(length_at(first, splices, splice.position))
+  }
+
+  claim length_at(first, splices, result - 1) < goal <= length_at(first, splices, result)
+
   // Stretch 0 is measured from position 0, even if a splice ends it before there.
   var at = 0, length: i128 = 0, numerator = first
-  for splice in splices {
+  spec var stretch = 0
+  for i, splice in splices {
+    invariant stretch == i and numerator == worth(first, splices, i)
+    invariant if i == 0 {
+      at == 0 and length == 0
+    } else {
+      at == splices[i - 1].position and length == length_at(first, splices, at) and length < goal
+    }
+
+    proof from_its_start(first, splices, i, splice.position)
     length_at_splice = length + (i128(splice.position) - at) * numerator
     if length_at_splice >= goal { break }
     at = splice.position
     length = length_at_splice
     numerator = splice.numerator
+    spec stretch += 1
   }
 
   // Rounding the excess down rounds the shortfall up.
-  at - (length - goal).floor_div(numerator)
+  position = at - (length - goal).floor_div(numerator)
+  prove length + (position - 1 - at) * numerator < goal <= length + (position - at) * numerator
+  prove is_in(splices, stretch, position)
+  proof from_its_start(first, splices, stretch, position)
+  proof from_its_start(first, splices, stretch, position - 1)
+  position
 }
 
 fn numerator_in(first: Int, splices: [Splice], stretch: Int) -> Int {
   require 0 <= stretch <= splices.size
 
   if stretch == 0 { first } else { splices[stretch - 1].numerator }
+}
+
+// The rest of this file is only for the proofs.
+
+// The exact length at a position, added up over the stretches.
+pub spec fn length_at(first: Int, splices: [Splice], position: Int) -> Int {
+  last = splices.last() else return position * first
+  before = splices[..splices.size - 1]
+  if position <= last.position { return length_at(first, before, position) }
+  length_at(first, before, last.position) + (position - last.position) * last.numerator
+}
+
+// Every numerator is positive, and the splices are in order.
+pub spec fn is_cable(first: Int, splices: [Splice]) -> Bool {
+  0 < first < 1 << 63
+    and every splice in splices { splice.numerator > 0 }
+    and every j in 0..splices.size {
+      every i in 0..j { splices[i].position < splices[j].position }
+    }
+}
+
+// No total of 64 bits, times any denominator, is longer than this.
+pub spec fn is_measurable(length: Int) -> Bool {
+  -(1 << 126) + (1 << 63) <= length <= (1 << 126) - (1 << 63)
+}
+
+pub spec fn is_in(splices: [Splice], stretch: Int, position: Int) -> Bool {
+  touches(splices, stretch, position) and (stretch == 0 or splices[stretch - 1].position < position)
+}
+
+// The position is in the stretch, or at the splice that it starts from.
+spec fn touches(splices: [Splice], stretch: Int, position: Int) -> Bool {
+  0 <= stretch <= splices.size
+    and (stretch == 0 or splices[stretch - 1].position <= position)
+    and (stretch == splices.size or position <= splices[stretch].position)
+}
+
+spec fn worth(first: Int, splices: [Splice], stretch: Int) -> Int {
+  require 0 <= stretch <= splices.size
+
+  if stretch == 0 { first } else { splices[stretch - 1].numerator }
+}
+
+// The splices that are at or beyond a position make no difference to the length there.
+pub proof fn later_splices_dont_count(first: Int, splices: [Splice], kept: Int, position: Int) {
+  require 0 <= kept <= splices.size,
+    every i in kept..splices.size { position <= splices[i].position }
+  claim length_at(first, splices, position) == length_at(first, splices[..kept], position)
+
+  if kept < splices.size {
+    later_splices_dont_count(first, splices[..splices.size - 1], kept, position)
+  }
+}
+
+proof fn from_its_start(first: Int, splices: [Splice], stretch: Int, position: Int) {
+  require is_cable(first, splices), touches(splices, stretch, position)
+  claim length_at(first, splices, position)
+    == if stretch == 0 {
+      position * first
+    } else {
+      length_at(first, splices, splices[stretch - 1].position)
+        + (position - splices[stretch - 1].position) * splices[stretch - 1].numerator
+    }
+
+  later_splices_dont_count(first, splices, stretch, position)
+  if stretch > 0 {
+    later_splices_dont_count(first, splices, stretch - 1, splices[stretch - 1].position)
+  }
+}
+
+proof fn stretch_is_even(first: Int, splices: [Splice], stretch: Int, a: Int, b: Int) {
+  require is_cable(first, splices), touches(splices, stretch, a), touches(splices, stretch, b)
+  claim length_at(first, splices, b) - length_at(first, splices, a)
+    == (b - a) * worth(first, splices, stretch)
+
+  from_its_start(first, splices, stretch, a)
+  from_its_start(first, splices, stretch, b)
+}
+
+// Each pulse is worth at least one part, and at most the largest Int.
+pub proof fn length_grows(first: Int, splices: [Splice], a: Int, b: Int) {
+  require is_cable(first, splices)
+  claim if a <= b {
+    b - a
+      <= length_at(first, splices, b) - length_at(first, splices, a)
+      <= (b - a) * ((1 << 63) - 1)
+  } else {
+    a - b
+      <= length_at(first, splices, a) - length_at(first, splices, b)
+      <= (a - b) * ((1 << 63) - 1)
+  }
+
+  if splices.last() is some(last) {
+    length_grows(first, splices[..splices.size - 1], min(a, last.position), min(b, last.position))
+  }
 }
