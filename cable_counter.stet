@@ -9,11 +9,13 @@
 pub module
 
 import bytes { Bytes }
+import cost
 import json { Json }
 import ./scaler { is_representable }
 import ./splices as splice_list
 import ./stretches {
-  is_cable, is_in, later_splices_dont_count, length_at, length_grows, position_reaching, walk,
+  is_between, is_cable, is_in, later_splices_dont_count, length_at, length_grows, position_reaching,
+  splices_before, walk,
 }
 
 must not panic
@@ -75,6 +77,17 @@ Refusal is Shown {
 // Makes a counter at position 0. Before the first splice, and below zero too, each pulse is worth
 // numerator / denominator metres.
 pub fn CableCounter.new(numerator: Int, denominator: Int) -> CableCounter fails Refusal {
+  claim succeeds == (numerator >= 1 and denominator >= 1)
+  claim if succeeds {
+    result.first_numerator == numerator
+      and result.denominator == denominator
+      and result.position == 0
+      and result.splices().is_empty()
+  }
+
+  claim never allocates
+  claim terminates
+
   if numerator <= 0 { fail :numerator_not_positive }
   if denominator <= 0 { fail :denominator_not_positive }
   CableCounter {
@@ -89,11 +102,29 @@ pub fn CableCounter.new(numerator: Int, denominator: Int) -> CableCounter fails 
 }
 
 // The splices in order of position, including any that are ahead.
-pub fn CableCounter.splices(self) -> [Splice] { @marked.items() }
+pub fn CableCounter.splices(self) -> [Splice] {
+  claim never allocates
+
+  @marked.items()
+}
 
 // Gives a new numerator to all the cable beyond the present position, and forgets every splice
 // that's at or beyond it.
 pub fn CableCounter.mark_splice(edit self, numerator: Int) fails Refusal {
+  spec kept = (old self).splices().filter(splice => splice.position < old @position)
+
+  claim succeeds == (numerator >= 1 and kept.size < 100)
+  claim if succeeds {
+    @splices() == kept + [Splice { position: @position, numerator }]
+  }
+
+  // The position, the total and what's carried all stay as they were.
+  claim identical(self, CableCounter { ..old self, marked: @marked })
+  claim if fails { identical(self, old self) }
+  claim never allocates
+  claim terminates
+
+  proof splices_before(@splices(), @stretch, @position)
   if numerator <= 0 { fail :numerator_not_positive }
   if @stretch == max_splices { fail :too_many_splices }
   spec before = @marked.items()
@@ -114,6 +145,26 @@ pub fn CableCounter.mark_splice(edit self, numerator: Int) fails Refusal {
 // Adds some pulses, which are negative for cable that's hauled back, and returns how many whole
 // metres the total has moved by. The total is rounded toward minus infinity.
 pub fn CableCounter.read(edit self, count: Int) -> Int fails Refusal {
+  spec end = old @position + count
+
+  claim succeeds == (old self).can_read_to(end)
+  claim if succeeds {
+    @position == end and @total == @total_at(end) and result == @total - old @total
+  }
+
+  claim @first_numerator == old @first_numerator and @denominator == old @denominator
+  claim @splices() == (old self).splices()
+  claim if fails { identical(self, old self) }
+
+  // A step is a pass of a loop, or 16 bytes that are copied. The limit is the same with any number
+  // of splices.
+  claim if (old self).splices().all(splice => not is_between(splice.position, old @position, end)) {
+    cost.steps() <= 2
+  }
+
+  claim never allocates
+  claim terminates
+
   place = @place_at(i128(@position) + count)
   moved = @metres_to(place)
   @go_to(place)
@@ -123,7 +174,29 @@ pub fn CableCounter.read(edit self, count: Int) -> Int fails Refusal {
 // The count from here to the lowest position whose total is at least this many metres, by the
 // splices marked so far. It may be zero or negative, and fails if `read` wouldn't accept it.
 pub fn CableCounter.pulses_to_go(self, metres: Int) -> Int fails Refusal {
-  place = @place_at(position_reaching(@first_numerator, @splices(), i128(metres) * @denominator))
+  claim if succeeds {
+    @is_lowest_with(metres, @position + result) and @can_read_to(@position + result)
+  }
+
+  claim if fails {
+    every count: Int {
+      not (@is_lowest_with(metres, @position + count) and @can_read_to(@position + count))
+    }
+  }
+
+  claim never allocates
+  claim terminates
+
+  position = position_reaching(@first_numerator, @splices(), i128(metres) * @denominator)
+  prove @is_lowest_with(metres, position)
+  prove every count: Int {
+    if @is_lowest_with(metres, @position + count) { @position + count == position }
+  } by {
+    length_grows(@first_numerator, @splices(), @position + count, position - 1)
+    length_grows(@first_numerator, @splices(), position, @position + count - 1)
+  }
+
+  place = @place_at(position)
   _ = @metres_to(place)
   Int.of(i128(place.position) - @position) else fail :count_too_large
 }
@@ -136,6 +209,11 @@ pub data Snapshot { first_numerator: Int, denominator: Int, position: Int, splic
 pub Snapshot is Json, Bytes { is_saved = true }
 
 pub fn CableCounter.save(self) -> Snapshot {
+  claim result.first_numerator == @first_numerator and result.denominator == @denominator
+  claim result.position == @position and result.splices.items() == @splices()
+  claim never allocates
+  claim terminates
+
   Snapshot {
     first_numerator: @first_numerator,
     denominator: @denominator,
@@ -147,9 +225,31 @@ pub fn CableCounter.save(self) -> Snapshot {
 // Makes a counter that carries on from a snapshot. It fails if no counter could have saved that
 // one.
 pub fn CableCounter.resume(snapshot: Snapshot) -> CableCounter fails Refusal {
+  claim succeeds == is_possible(snapshot)
+  claim if succeeds { result.save() == snapshot }
+  claim never allocates
+  claim terminates
+
   // This lays the cable again. A move can be of any size, since it could have been many readings.
   var cable = CableCounter.new(snapshot.first_numerator, snapshot.denominator)
   for i, splice in snapshot.splices.items() {
+    invariant cable.first_numerator == snapshot.first_numerator
+      and cable.denominator == snapshot.denominator
+    invariant cable.splices() == snapshot.splices.items()[..i]
+    invariant i == 0 or cable.position == snapshot.splices.items()[i - 1].position
+
+    prove if is_possible(snapshot) {
+      cable.length(splice.position)
+        == length_at(snapshot.first_numerator, snapshot.splices.items(), splice.position)
+    } by {
+      later_splices_dont_count(
+        snapshot.first_numerator,
+        snapshot.splices.items(),
+        i,
+        splice.position,
+      )
+    }
+
     if i > 0 and splice.position <= cable.position { fail :splices_out_of_order }
     place = cable.place_at(splice.position) catch _ { fail :splice_out_of_reach }
     cable.go_to(place)
@@ -211,6 +311,27 @@ pub spec fn CableCounter.length(self, position: Int) -> Int {
 
 pub spec fn CableCounter.total_at(self, position: Int) -> Int {
   @length(position).floor_div(@denominator)
+}
+
+// One reading could end there, if the count fits in 64 bits.
+pub spec fn CableCounter.can_read_to(self, position: Int) -> Bool {
+  is_representable(position)
+    and is_representable(@total_at(position))
+    and is_representable(@total_at(position) - @total)
+}
+
+// The total never falls as the position rises, so only the position before needs a look.
+pub spec fn CableCounter.is_lowest_with(self, metres: Int, position: Int) -> Bool {
+  @total_at(position - 1) < metres <= @total_at(position)
+}
+
+pub spec fn is_possible(snapshot: Snapshot) -> Bool {
+  Snapshot { first_numerator, denominator, position, splices } = snapshot
+  is_cable(first_numerator, splices.items())
+    and is_in_reach(first_numerator, denominator, splices.items(), position)
+    and every splice in splices.items() {
+      is_in_reach(first_numerator, denominator, splices.items(), splice.position)
+    }
 }
 
 spec fn CableCounter.has_place(self, place: Place) -> Bool {

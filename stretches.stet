@@ -123,6 +123,8 @@ spec fn touches(splices: [Splice], stretch: Int, position: Int) -> Bool {
     and (stretch == splices.size or position <= splices[stretch].position)
 }
 
+pub spec fn is_between(position: Int, a: Int, b: Int) -> Bool { min(a, b) < position < max(a, b) }
+
 spec fn worth(first: Int, splices: [Splice], stretch: Int) -> Int {
   require 0 <= stretch <= splices.size
 
@@ -181,4 +183,10 @@ pub proof fn length_grows(first: Int, splices: [Splice], a: Int, b: Int) {
   if splices.last() is some(last) {
     length_grows(first, splices[..splices.size - 1], min(a, last.position), min(b, last.position))
   }
+}
+
+pub proof fn splices_before(splices: [Splice], stretch: Int, position: Int) {
+  require 0 <= stretch <= splices.size
+  require every i, splice in splices { (splice.position < position) == (i < stretch) }
+  claim splices.filter(splice => splice.position < position) == splices[..stretch]
 }
