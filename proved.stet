@@ -3,8 +3,10 @@
 // A claim says nothing about a call that panics, so the laws that do arithmetic also rule that out.
 import bytes { Bytes }
 import json { Json }
+import ./cable_counter { CableCounter, Snapshot }
 import ./remainders { count_that_leaves, every_step_is_reached }
-import ./scaler { Scaler }
+import ./scaler { Scaler, is_representable }
+import ./stretches { later_splices_dont_count, length_at, length_grows, stretch_is_even }
 
 // However the counts are split among calls, the total is their sum, converted at once and rounded
 // down. A count that's refused is left out, and doesn't disturb the others.
@@ -113,4 +115,146 @@ pub fn bytes_read_back(counter: Counter) -> Bool {
   claim result
 
   bytes.try_decode<Counter>(bytes.encode(counter)) == counter
+}
+
+// The rest of these laws are about the cable counter.
+
+// Its claims speak of `length`, so this checks that by the rule for one pulse: it's worth the
+// numerator of the last splice that it's beyond, or the first numerator if there's none.
+pub proof fn each_pulse_has_its_own_ratio(cable: CableCounter, stretch: Int, position: Int) {
+  require 0 <= stretch <= cable.splices().size
+  require every i, splice in cable.splices() { (splice.position < position) == (i < stretch) }
+  claim cable.length(position) - cable.length(position - 1)
+    == if stretch == 0 { cable.first_numerator } else { cable.splices()[stretch - 1].numerator }
+  claim if stretch == 0 { cable.length(position) == position * cable.first_numerator }
+
+  stretch_is_even(cable.first_numerator, cable.splices(), stretch, position - 1, position)
+  if stretch == 0 {
+    later_splices_dont_count(cable.first_numerator, cable.splices(), 0, position)
+  }
+}
+
+// Paying out never shortens the cable, and hauling back never lengthens it.
+pub proof fn total_follows_the_drum(cable: CableCounter, nearer: Int, further: Int) {
+  require nearer <= further
+  claim cable.total_at(nearer) <= cable.total_at(further)
+
+  length_grows(cable.first_numerator, cable.splices(), nearer, further)
+}
+
+// A counter is no more than its snapshot, whatever readings and forgotten splices led to it.
+pub proof fn equal_counters_are_the_same(a: CableCounter, b: CableCounter) {
+  claim (a == b) == (a.save() == b.save())
+  claim (a == b) == identical(a, b)
+}
+
+// Accepted readings that add up to zero give back their metres, and restore the counter.
+pub fn round_trip_restores_a_counter(before: CableCounter, counts: [Int]) -> Bool {
+  require counts.sum() == 0
+  claim result
+  claim never panics
+
+  var cable = copy before, moved: i128 = 0
+  for at, count in counts {
+    invariant cable.position == before.position + counts[..at].sum()
+    invariant moved == cable.total - before.total
+    invariant cable.first_numerator == before.first_numerator
+      and cable.denominator == before.denominator
+    invariant cable.splices() == before.splices()
+
+    moved += cable.read(count) catch _ { return true }
+  }
+
+  proof equal_counters_are_the_same(cable, before)
+  moved == 0 and cable == before
+}
+
+// Reading the pulses to go is accepted, and brings the total to the metres that were asked for.
+// No reading that stops short of that does.
+pub fn pulses_to_go_are_just_enough(before: CableCounter, metres: Int, fewer: Int) -> Bool {
+  claim succeeds and result
+
+  count = before.pulses_to_go(metres) catch _ { return true }
+  var cable = copy before, short = copy before
+  _ = cable.read(count)
+  if cable.total < metres { return false }
+  if fewer >= count { return true }
+  _ = short.read(fewer) catch _ { return true }
+  proof total_follows_the_drum(before, short.position, before.position + count - 1)
+  short.total < metres
+}
+
+pub fn resume_undoes_a_counters_save(cable: CableCounter) -> Bool {
+  claim succeeds and result
+
+  resumed = CableCounter.resume(cable.save())
+  proof equal_counters_are_the_same(resumed, cable)
+  resumed == cable
+}
+
+pub data Logbook is Json, Bytes { ship: Text, cable: Snapshot }
+
+// A snapshot comes back the same, by itself or inside a caller's record.
+pub fn snapshot_json_reads_back(logbook: Logbook) -> Bool {
+  claim succeeds and result
+
+  json.decode<Snapshot>(json.encode(logbook.cable)) == logbook.cable
+    and json.decode<Logbook>(json.encode(logbook)) == logbook
+}
+
+pub fn snapshot_bytes_read_back(logbook: Logbook) -> Bool {
+  claim result
+
+  bytes.try_decode<Snapshot>(bytes.encode(logbook.cable)) == logbook.cable
+    and bytes.try_decode<Logbook>(bytes.encode(logbook)) == logbook
+}
+
+// However a counter was made or resumed, a new one comes to it by readings and marks alone. This is
+// worded without is_possible, so that a slip there can't let an impossible snapshot in.
+pub fn every_counter_is_reachable(goal: CableCounter) -> Bool {
+  claim succeeds and result
+  claim never panics
+  claim terminates
+
+  var cable = CableCounter.new(goal.first_numerator, goal.denominator)
+  for i, splice in goal.splices() {
+    invariant cable.first_numerator == goal.first_numerator
+      and cable.denominator == goal.denominator
+    invariant cable.splices() == goal.splices()[..i]
+
+    proof later_splices_dont_count(goal.first_numerator, goal.splices(), i, splice.position)
+    creep(edit cable, splice.position)
+    prove cable.splices().filter(earlier => earlier.position < cable.position) == cable.splices()
+    cable.mark_splice(splice.numerator)
+  }
+
+  creep(edit cable, goal.position)
+  proof equal_counters_are_the_same(cable, goal)
+  cable == goal
+}
+
+// Goes a pulse at a time, since that's never too large a move.
+fn creep(edit cable: CableCounter, end: Int) {
+  proved require is_representable(end) and is_representable(cable.total_at(end))
+  claim succeeds and cable.position == end and cable.splices() == (old cable).splices()
+  claim cable.first_numerator == old cable.first_numerator
+    and cable.denominator == old cable.denominator
+
+  while cable.position != end {
+    invariant cable.first_numerator == old cable.first_numerator
+      and cable.denominator == old cable.denominator
+    invariant cable.splices() == (old cable).splices()
+    decreases max(end - cable.position, cable.position - end)
+
+    count = if cable.position < end { 1 } else { -1 }
+    spec next = cable.position + count
+    proof length_grows(cable.first_numerator, cable.splices(), cable.position, next)
+    proof length_grows(cable.first_numerator, cable.splices(), next, end)
+    prove cable.total_at(cable.position) == cable.total
+    prove min(cable.total, cable.total_at(end))
+      <= cable.total_at(next)
+      <= max(cable.total, cable.total_at(end))
+    prove is_representable(cable.total_at(next) - cable.total)
+    _ = cable.read(count)
+  }
 }

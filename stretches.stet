@@ -158,7 +158,7 @@ proof fn from_its_start(first: Int, splices: [Splice], stretch: Int, position: I
   }
 }
 
-proof fn stretch_is_even(first: Int, splices: [Splice], stretch: Int, a: Int, b: Int) {
+pub proof fn stretch_is_even(first: Int, splices: [Splice], stretch: Int, a: Int, b: Int) {
   require is_cable(first, splices), touches(splices, stretch, a), touches(splices, stretch, b)
   claim length_at(first, splices, b) - length_at(first, splices, a)
     == (b - a) * worth(first, splices, stretch)
