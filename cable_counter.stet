@@ -137,6 +137,7 @@ pub fn CableCounter.mark_splice(edit self, numerator: Int) fails Refusal {
     length_at(@first_numerator, after, splice.position)
       == length_at(@first_numerator, before, splice.position)
   } by {
+    // Neither the forgotten splices nor the new one count there.
     later_splices_dont_count(@first_numerator, before, @stretch, splice.position)
     later_splices_dont_count(@first_numerator, after, @stretch, splice.position)
   }
@@ -233,8 +234,6 @@ pub fn CableCounter.resume(snapshot: Snapshot) -> CableCounter fails Refusal {
   // This lays the cable again. A move can be of any size, since it could have been many readings.
   var cable = CableCounter.new(snapshot.first_numerator, snapshot.denominator)
   for i, splice in snapshot.splices.items() {
-    invariant cable.first_numerator == snapshot.first_numerator
-      and cable.denominator == snapshot.denominator
     invariant cable.splices() == snapshot.splices.items()[..i]
     invariant i == 0 or cable.position == snapshot.splices.items()[i - 1].position
 

@@ -158,9 +158,6 @@ pub fn round_trip_restores_a_counter(before: CableCounter, counts: [Int]) -> Boo
   for at, count in counts {
     invariant cable.position == before.position + counts[..at].sum()
     invariant moved == cable.total - before.total
-    invariant cable.first_numerator == before.first_numerator
-      and cable.denominator == before.denominator
-    invariant cable.splices() == before.splices()
 
     moved += cable.read(count) catch _ { return true }
   }
@@ -188,7 +185,6 @@ pub fn resume_undoes_a_counters_save(cable: CableCounter) -> Bool {
   claim succeeds and result
 
   resumed = CableCounter.resume(cable.save())
-  proof equal_counters_are_the_same(resumed, cable)
   resumed == cable
 }
 
@@ -218,8 +214,6 @@ pub fn every_counter_is_reachable(goal: CableCounter) -> Bool {
 
   var cable = CableCounter.new(goal.first_numerator, goal.denominator)
   for i, splice in goal.splices() {
-    invariant cable.first_numerator == goal.first_numerator
-      and cable.denominator == goal.denominator
     invariant cable.splices() == goal.splices()[..i]
 
     proof later_splices_dont_count(goal.first_numerator, goal.splices(), i, splice.position)
@@ -229,7 +223,6 @@ pub fn every_counter_is_reachable(goal: CableCounter) -> Bool {
   }
 
   creep(edit cable, goal.position)
-  proof equal_counters_are_the_same(cable, goal)
   cable == goal
 }
 
@@ -241,9 +234,6 @@ fn creep(edit cable: CableCounter, end: Int) {
     and cable.denominator == old cable.denominator
 
   while cable.position != end {
-    invariant cable.first_numerator == old cable.first_numerator
-      and cable.denominator == old cable.denominator
-    invariant cable.splices() == (old cable).splices()
     decreases max(end - cable.position, cable.position - end)
 
     count = if cable.position < end { 1 } else { -1 }
@@ -251,10 +241,11 @@ fn creep(edit cable: CableCounter, end: Int) {
     proof length_grows(cable.first_numerator, cable.splices(), cable.position, next)
     proof length_grows(cable.first_numerator, cable.splices(), next, end)
     prove cable.total_at(cable.position) == cable.total
+
+    // The next total is in range, since it's between two that are.
     prove min(cable.total, cable.total_at(end))
       <= cable.total_at(next)
       <= max(cable.total, cable.total_at(end))
-    prove is_representable(cable.total_at(next) - cable.total)
     _ = cable.read(count)
   }
 }

@@ -76,6 +76,8 @@ pub fn position_reaching(first: Int, splices: [Splice], goal: i128) -> i128 {
   // Rounding the excess down rounds the shortfall up.
   position = at - (length - goal).floor_div(numerator)
   prove length + (position - 1 - at) * numerator < goal <= length + (position - at) * numerator
+
+  // That position and the one before it are both measured by this stretch.
   prove is_in(splices, stretch, position)
   proof from_its_start(first, splices, stretch, position)
   proof from_its_start(first, splices, stretch, position - 1)
@@ -151,20 +153,12 @@ proof fn from_its_start(first: Int, splices: [Splice], stretch: Int, position: I
       length_at(first, splices, splices[stretch - 1].position)
         + (position - splices[stretch - 1].position) * splices[stretch - 1].numerator
     }
-
-  later_splices_dont_count(first, splices, stretch, position)
-  if stretch > 0 {
-    later_splices_dont_count(first, splices, stretch - 1, splices[stretch - 1].position)
-  }
 }
 
 pub proof fn stretch_is_even(first: Int, splices: [Splice], stretch: Int, a: Int, b: Int) {
   require is_cable(first, splices), touches(splices, stretch, a), touches(splices, stretch, b)
   claim length_at(first, splices, b) - length_at(first, splices, a)
     == (b - a) * worth(first, splices, stretch)
-
-  from_its_start(first, splices, stretch, a)
-  from_its_start(first, splices, stretch, b)
 }
 
 // Each pulse is worth at least one part, and at most the largest Int.
