@@ -22,6 +22,7 @@ internal fn Splices.new() -> Splices { Splices { slots: [blank; max_splices], si
 pub fn Splices.of(items: [Splice]) -> Splices? {
   claim (result is not none) == (items.size <= 100)
   claim if result is some(splices) { splices.items() == items }
+  claim never allocates
 
   if items.size > max_splices { return none }
   var slots = [blank; max_splices]
