@@ -3,6 +3,7 @@
 A Stet package that scales counts by an exact ratio, and carries the remainder between calls, so
 that rounding errors never add up. It was written to turn a cable ship's drum pulses into metres,
 and suits any count that arrives in batches. It uses only integers, and a scaler is five words.
+For a cable whose ratio changes along its length, there's also [a counter](#the-cable-counter).
 
 Add it to a program with `stet add DIR cable/scaler`, where DIR is this folder.
 
@@ -46,32 +47,90 @@ A snapshot is refused if its ratio can't leave its remainder, as 6/16 can't leav
 no checksum, so damage that turns it into some other scaler's snapshot isn't noticed. That includes
 passing its JSON through a program that rounds numbers beyond 2^53, as JavaScript does.
 
+## The cable counter
+
+A cable that's spliced from several types has a ratio for each stretch. A `CableCounter` remembers
+where the splices are, so each pulse is worth the right amount whichever way the drum turns. Unlike
+a scaler, it keeps the total too.
+
+```stet
+import cable/scaler/cable_counter { CableCounter, Snapshot }
+import json
+
+fn main() {
+  // A pulse is 3/8 of a metre as far as position 5, and 4/8 beyond it.
+  var cable = CableCounter.new(3, 8)
+  _ = cable.read(5)
+  cable.mark_splice(4)
+  _ = cable.read(10)
+  Console.print("{cable.total} m and {cable.remainder}/8")  // 6 m and 7/8
+
+  // Haul back over the splice, which stays where it is.
+  Console.print("{cable.read(-12)} m")  // -5 m
+  saved = json.encode(cable.save())
+  Console.print(saved)  // {"first_numerator":3,"denominator":8,"position":3,"splices":[{"position":5,"numerator":4}]}
+
+  var resumed = CableCounter.resume(json.decode<Snapshot>(saved))
+  pulses = resumed.pulses_to_go(10)
+  _ = resumed.read(pulses)
+  Console.print("{pulses} pulses to {resumed.total} m")  // 19 pulses to 10 m
+}
+```
+
+| Call | What it does |
+|-|-|
+| `CableCounter.new(numerator, denominator)` | Makes a counter at position 0. Both numbers have to be at least 1. This numerator holds everywhere before the first splice, even below zero. |
+| `read(count)` | Takes any Int, and returns how many whole metres the total has moved by. It's refused if the position, the total or the move would be beyond 2^63 - 1 in either direction. |
+| `mark_splice(numerator)` | Gives a numerator of at least 1 to all the cable beyond the present position, and forgets every splice at or beyond it. It's refused if that would leave more than `max_splices`, which is 100. |
+| `pulses_to_go(metres)` | Returns the count from here to the lowest position whose total is at least that. It may be zero or negative, and is refused if no single accepted reading could get there. |
+| `position`, `total`, `remainder`, `first_numerator`, `denominator` | Can be read. The length at `position` is `total + remainder / denominator` metres. |
+| `splices()` | Lends the splices in order, including any that are ahead. Each `Splice` has a `position` and a `numerator`. |
+| `save()` | Returns a `Snapshot`, which you can write as JSON or bytes, by itself or in your own record. |
+| `CableCounter.resume(snapshot)` | Carries on from one. It's refused if no counter could have saved it. |
+
+A refused call changes nothing, and fails with a `Refusal` that says why.
+
+A counter's `Snapshot` is a different type from a scaler's. It has the ratio, the position and the
+splices, and `resume` works the total out again. Its numbers are checked by `resume`, and not as
+they're decoded, except that a list of more than 100 splices doesn't decode. It has no checksum
+either. To store one in some other way, get its splices with `snapshot.splices.items()`, and put
+them back with `Splices.of(items)`.
+
+A counter has room for all 100 splices inside it, so it and its snapshot each take under 2 KB.
+
 ## The demo
 
     stet build demo/main.stet -o tmp/voyage && tmp/voyage
 
-A ship lays 6,444 km of cable, rides out a storm and hauls back to a fault, and its computer restarts
-after each leg. That's 58 million readings and 5 billion pulses, in about 0.3 s. The scaler ends with
-no drift, while a counter that rounds each reading down to a millimetre has lost 29 km.
+A ship lays 6,470 km of cable, which is armoured on both shelves and thin between. It rides out a
+storm, and hauls back to a fault and later over a splice, and its computer restarts after each leg.
+That's 59 million readings and 5 billion pulses, in about 0.8 s. A cable counter measures the cable.
+A scaler measures how far the drum's rim has turned, and ends with no drift, while a tally that
+rounds each reading down to a millimetre has lost nearly 30 km.
 
 ## Speed
 
     stet build bench/main.stet -o tmp/bench && tmp/bench
 
-`scale` estimates its quotient with a fixed-point copy of the ratio, and checks the estimate exactly.
-Only if that misses does it divide the 128-bit product. On an AMD EPYC a reading takes about 2 ns, or
-5 ns if the counts are a full 64 bits long. Dividing every time takes 4 to 13 ns.
+`scale` estimates its quotient with a fixed-point copy of the ratio, and checks the estimate
+exactly. Only if that misses does it divide the 128-bit product. On an AMD EPYC a reading takes
+about 2 ns, or 5 ns if the counts are a full 64 bits long. Dividing every time takes 4 to 13 ns.
+
+A cable counter divides every time. A short reading that crosses no splice takes 10 to 14 ns, with
+no splices or with 100.
 
 ## What's proved
 
 These hold for every ratio, state and count. The ones about several calls are in proved.stet. They
-stop at the package's edge: adding up the results, and storing what's saved, are up to you.
+stop at the package's edge: adding up a scaler's results, and storing what's saved, are up to you.
+
+### Of a scaler
 - However counts are split among calls, a new scaler's results add up to the accepted counts' sum,
   converted at once and rounded down.
 - If a count is accepted then so is its opposite, which takes back the result and restores the state
   exactly. (-2^63 has no opposite.) Any accepted counts that add up to zero do the same.
-- A count is refused exactly when its result is beyond 2^63 - 1 in either direction, and then nothing
-  changes. A ratio that's at least 0 and below 1, as a drum's is, refuses no count.
+- A count is refused exactly when its result is beyond 2^63 - 1 in either direction, and then
+  nothing changes. A ratio that's at least 0 and below 1, as a drum's is, refuses no count.
 - With a ratio that isn't negative, paying out never shortens the cable, and hauling back never
   lengthens it.
 - Two scalers are `==` exactly when their three numbers are the same.
@@ -83,21 +142,45 @@ stop at the package's edge: adding up the results, and storing what's saved, are
 - A scaler that's written in a record beside its total, as JSON or as bytes, reads back the same.
   That's proved for a record like the example's. Any other record writes the same three numbers, and
   accepts just those that `resume` does.
-- `scale` never divides if the count times each of the ratio's numbers is within 2^62 of zero. On the
-  demo's drum, that's any reading of up to 461 million pulses.
-- `new`, `scale`, `save` and `resume` never panic, and always end. The compiler checks that they don't
-  allocate, but only in this package's own native build. To check yours, put `claim never allocates`
-  on the function that calls them.
+- `scale` never divides if the count times each of the ratio's numbers is within 2^62 of zero. On
+  the demo's drum, that's any reading of up to 461 million pulses.
+- `new`, `scale`, `save` and `resume` never panic, and always end. The compiler checks that they
+  don't allocate, but only in this package's own native build. To check yours, put `claim never
+  allocates` on the function that calls them.
+
+### Of a cable counter
+- The total and what's carried are always the exact length at the present position, in which each
+  pulse is worth the ratio of its own stretch. Paying out never shortens it.
+- A reading moves the position by its count, returns how far the total moved, and leaves the ratios
+  and splices alone. It's refused exactly when the position, the total or the move would be beyond
+  2^63 - 1 in either direction, and then nothing changes.
+- With no mark between them, accepted readings that add up to zero give back their metres and
+  restore the counter exactly.
+- A reading that crosses no splice takes at most two passes of a loop, however many splices there
+  are.
+- A mark replaces the splices at or beyond the position, and changes nothing else. It's refused
+  exactly when its numerator is below 1 or it would leave more than 100, and then nothing changes.
+- The pulses to go lead to the lowest position with enough metres, and reading them is accepted.
+  They're refused exactly when no accepted reading could get there.
+- `new` accepts a ratio exactly when both its numbers are at least 1.
+- Resuming what `save` returned gives the same counter. `resume` accepts just the snapshots that a
+  new counter could come to by readings and marks.
+- A snapshot reads back the same from JSON or bytes, by itself or in a record with a text beside it.
+- None of its calls panics, and each one ends. The compiler checks that they don't allocate, with
+  the same limits as for a scaler. Writing and reading JSON or bytes allocates, as does printing a
+  refusal.
 
 ## What's only tested
 
 - The exact JSON and bytes that a scaler is written as, and that a record which lacks one of its
   numbers is refused.
-- The wording of each refusal.
-- That the names above are public. tests/caller.tests uses them as a caller would.
+- The same for a counter's snapshot, and that one with more than 100 splices doesn't decode.
+- The wording of each refusal, and which reason a counter gives. tests/cable_model.tests compares a
+  counter's answers and reasons with a model in big integers.
+- That the names above are public. The files in tests/ use them as a caller would.
 - That `scale` seldom divides on longer counts. The answers are proved whether it does or not, and
   are also compared with a model that converts all the pulses at once in big integers.
 - That a scaler is five words, and holds no other memory. test/size.stet measures one.
-- The example above. test/readme.sh runs it in a new project, and compares what it prints with its
-  comments.
+- The examples above. test/readme.sh runs them in a new project, and compares what they print with
+  their comments.
 - The demo. test/voyage.sh sails the whole voyage, and checks its totals by separate arithmetic.
