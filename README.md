@@ -145,8 +145,8 @@ stop at the package's edge: adding up a scaler's results, and storing what's sav
 - `scale` never divides if the count times each of the ratio's numbers is within 2^62 of zero. On
   the demo's drum, that's any reading of up to 461 million pulses.
 - `new`, `scale`, `save` and `resume` never panic, and always end. The compiler checks that they
-  don't allocate, but only in this package's own native build. To check yours, put `claim never
-  allocates` on the function that calls them.
+  don't allocate, but only in this package's own native build. To check yours, put
+  `claim never allocates` on the function that calls them.
 
 ### Of a cable counter
 - The total and what's carried are always the exact length at the present position, in which each
@@ -156,8 +156,8 @@ stop at the package's edge: adding up a scaler's results, and storing what's sav
   2^63 - 1 in either direction, and then nothing changes.
 - With no mark between them, accepted readings that add up to zero give back their metres and
   restore the counter exactly.
-- A reading that crosses no splice takes at most two passes of a loop, however many splices there
-  are.
+- A reading that crosses no splice measures at most two stretches, however many splices there are.
+  That it takes no longer is only timed, by the benchmark.
 - A mark replaces the splices at or beyond the position, and changes nothing else. It's refused
   exactly when its numerator is below 1 or it would leave more than 100, and then nothing changes.
 - The pulses to go lead to the lowest position with enough metres, and reading them is accepted.

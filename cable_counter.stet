@@ -9,13 +9,12 @@
 pub module
 
 import bytes { Bytes }
-import cost
 import json { Json }
 import ./scaler { is_representable }
 import ./splices as splice_list
 import ./stretches {
-  is_between, is_cable, is_in, later_splices_dont_count, length_at, length_grows, position_reaching,
-  splices_before, walk,
+  is_between, is_cable, is_in, later_splices_dont_count, length_at, length_grows, numerator_in,
+  position_reaching, splices_before, walk,
 }
 
 must not panic
@@ -157,10 +156,9 @@ pub fn CableCounter.read(edit self, count: Int) -> Int fails Refusal {
   claim @splices() == (old self).splices()
   claim if fails { identical(self, old self) }
 
-  // A step is a pass of a loop, or 16 bytes that are copied. The limit is the same with any number
-  // of splices.
+  // The only loops are the walk's, which look up one numerator on each pass and one at the end.
   claim if (old self).splices().all(splice => not is_between(splice.position, old @position, end)) {
-    cost.steps() <= 2
+    numerator_in.calls.size <= 2
   }
 
   claim never allocates

@@ -14,9 +14,14 @@ pub fn walk(first: Int, splices: [Splice], start_stretch: Int, start: Int, end: 
   proved require is_cable(first, splices), is_in(splices, start_stretch, start)
   claim is_in(splices, result.stretch, end)
   claim result.length == length_at(first, splices, end) - length_at(first, splices, start)
+  claim if splices.all(splice => not is_between(splice.position, start, end)) {
+    numerator_in.calls.size <= 2
+  }
 
   var stretch = start_stretch, at = start, length: i128 = 0
   while stretch < splices.size and splices[stretch].position < end {
+    invariant numerator_in.calls.size == stretch - start_stretch
+    invariant stretch == start_stretch or splices[stretch - 1].position < end
     invariant touches(splices, stretch, at)
     invariant length == length_at(first, splices, at) - length_at(first, splices, start)
 
@@ -28,6 +33,8 @@ pub fn walk(first: Int, splices: [Splice], start_stretch: Int, start: Int, end: 
   }
 
   while stretch > 0 and splices[stretch - 1].position >= end {
+    invariant numerator_in.calls.size == max(stretch - start_stretch, start_stretch - stretch)
+    invariant stretch <= start_stretch or splices[stretch - 1].position < end
     invariant touches(splices, stretch, at)
     invariant stretch == splices.size or end <= splices[stretch].position
     invariant length == length_at(first, splices, at) - length_at(first, splices, start)
@@ -37,6 +44,14 @@ pub fn walk(first: Int, splices: [Splice], start_stretch: Int, start: Int, end: 
     length += (i128(splices[stretch - 1].position) - at) * numerator_in(first, splices, stretch)
     at = splices[stretch - 1].position
     stretch -= 1
+  }
+
+  prove if stretch > start_stretch + 1 {
+    is_between(splices[start_stretch + 1].position, start, end)
+  }
+
+  prove if stretch < start_stretch - 1 {
+    is_between(splices[start_stretch - 1].position, start, end)
   }
 
   proof stretch_is_even(first, splices, stretch, at, end)
@@ -84,7 +99,7 @@ pub fn position_reaching(first: Int, splices: [Splice], goal: i128) -> i128 {
   position
 }
 
-fn numerator_in(first: Int, splices: [Splice], stretch: Int) -> Int {
+pub fn numerator_in(first: Int, splices: [Splice], stretch: Int) -> Int {
   require 0 <= stretch <= splices.size
 
   if stretch == 0 { first } else { splices[stretch - 1].numerator }
