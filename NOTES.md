@@ -1,10 +1,7 @@
 # Notes
 
 ## Open questions about the spec
-- **Must a reader of bytes say why it refuses them?** `bytes.try_decode` can only return none. So a
-  cable counter is written as a snapshot, whose numbers are checked by `resume`, which says what's
-  wrong. That leaves bytes that aren't a snapshot at all, or list more splices than one can hold.
-  Those are refused with no reason, though the same faults in JSON get one.
+None.
 
 ## Rules that must always hold
 ### The scaler
@@ -21,8 +18,8 @@
 ### The cable counter
 6. The total is the exact length at the present position, added up over the stretches and rounded
    down once, however the readings were split and wherever they have been.
-7. With no splice marked in between, accepted readings that add up to zero leave the counter exactly
-   as it was, across splices too.
+7. With no mark or correction in between, accepted readings that add up to zero leave the counter
+   exactly as it was, across splices too.
 8. A counter that I save and resume carries on as if it had never stopped, and I can't resume one
    from numbers that no counter could have had.
 9. Marking a splice moves neither the total nor the fraction carried. It forgets every splice at or
@@ -31,9 +28,16 @@
     either direction. One that crosses no splice takes no longer for there being many.
 11. The pulses to go lead to the lowest position whose total is at least the metres that I gave, and
     are refused just when no single accepted reading could get there.
-12. Every refusal says why, and changes nothing.
+12. Every refusal changes nothing, and says why. Only bytes that aren't a saved counter at all, or
+    that list over 100 splices, may be refused with no reason.
 13. Nothing that a counter does crashes my program or hangs it, and only writing and reading JSON or
     bytes allocates memory.
+14. After I correct a stretch, each of its pulses is worth the new ratio, and every other pulse is
+    worth what it was. The position, the denominator and every splice's place stay as they were.
+15. Correcting a stretch, and then correcting it back, leaves the counter exactly as it was. Giving
+    a stretch the numerator that it already has changes nothing.
+16. A correction is refused only if there's no such stretch, the numerator is below 1, or the total
+    or its move would be beyond 2^63 - 1 in either direction.
 
 ## Other rules
 - A ratio is kept as it was given, and isn't reduced. Scalers or counters for 3/8 and 6/16 give the
@@ -43,3 +47,6 @@
   even though higher positions have enough too.
 - If several things are too large at once, a counter's refusal names the first of the position, the
   total, the move and the count.
+- A correction may put a splice more than 2^63 - 1 metres from zero, where no reading can go. The
+  splice is kept, and the counter can still be saved and resumed.
+- If a correction names no stretch and its numerator is below 1 too, the refusal names the stretch.
