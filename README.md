@@ -96,6 +96,9 @@ they're decoded, except that a list of more than 100 splices doesn't decode. It 
 either. To store one in some other way, get its splices with `snapshot.splices.items()`, and put
 them back with `Splices.of(items)`.
 
+Bytes that aren't a saved counter at all, or that list over 100 splices, are refused with no reason:
+`bytes.try_decode` just returns none. The same faults in JSON get a reason.
+
 A counter has room for all 100 splices inside it, so it and its snapshot each take under 2 KB.
 
 ## The demo
