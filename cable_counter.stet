@@ -13,8 +13,8 @@ import json { Json }
 import ./scaler { is_representable }
 import ./splices as splice_list
 import ./stretches {
-  is_between, is_cable, is_in, later_splices_dont_count, length_at, length_grows, numerator_in,
-  position_reaching, splices_before, walk,
+  Walk, is_between, is_cable, is_in, later_splices_dont_count, length_at, length_grows, measure,
+  numerator_in, position_reaching, splices_before, walk,
 }
 
 must not panic
@@ -39,9 +39,7 @@ pub type CableCounter {
     == length_at(@first_numerator, @marked.items(), @position)
   claim is_representable(@position) and is_representable(@total)
   claim is_in(@marked.items(), @stretch, @position)
-  claim every splice in @marked.items() {
-    is_in_reach(@first_numerator, @denominator, @marked.items(), splice.position)
-  }
+  claim every splice in @marked.items() { is_representable(splice.position) }
 
 pub CableCounter is Equal
 
@@ -68,7 +66,7 @@ Refusal is Shown {
       :move_too_large => "the total would move by more than 2^63 - 1 metres in one reading"
       :count_too_large => "the pulses to go are too many for one 64-bit reading"
       :splices_out_of_order => "each splice must be beyond the one before it"
-      :splice_out_of_reach => "a splice must be within 2^63 - 1 pulses and metres of zero"
+      :splice_out_of_reach => "a splice must be within 2^63 - 1 pulses of zero"
     }
   }
 }
@@ -229,32 +227,29 @@ pub fn CableCounter.resume(snapshot: Snapshot) -> CableCounter fails Refusal {
   claim never allocates
   claim terminates
 
-  // This lays the cable again. A move can be of any size, since it could have been many readings.
-  var cable = CableCounter.new(snapshot.first_numerator, snapshot.denominator)
-  for i, splice in snapshot.splices.items() {
-    invariant cable.splices() == snapshot.splices.items()[..i]
-    invariant i == 0 or cable.position == snapshot.splices.items()[i - 1].position
+  Snapshot { first_numerator, denominator, position, splices } = snapshot
+  if first_numerator <= 0 { fail :numerator_not_positive }
+  if denominator <= 0 { fail :denominator_not_positive }
 
-    prove if is_possible(snapshot) {
-      cable.length(splice.position)
-        == length_at(snapshot.first_numerator, snapshot.splices.items(), splice.position)
-    } by {
-      later_splices_dont_count(
-        snapshot.first_numerator,
-        snapshot.splices.items(),
-        i,
-        splice.position,
-      )
-    }
-
-    if i > 0 and splice.position <= cable.position { fail :splices_out_of_order }
-    place = cable.place_at(splice.position) catch _ { fail :splice_out_of_reach }
-    cable.go_to(place)
-    cable.mark_splice(splice.numerator)
+  // The total at a splice isn't checked, since a correction can take that out of range.
+  items = splices.items()
+  for i, splice in items {
+    if i > 0 and splice.position <= items[i - 1].position { fail :splices_out_of_order }
+    if narrowed(splice.position) is none { fail :splice_out_of_reach }
+    if splice.numerator <= 0 { fail :numerator_not_positive }
   }
 
-  cable.go_to(cable.place_at(snapshot.position))
-  cable
+  if narrowed(position) is none { fail :position_too_large }
+  Walk { stretch, length } = measure(first_numerator, items, position)
+  CableCounter {
+    first_numerator,
+    denominator,
+    position,
+    total: narrowed(length.floor_div(denominator)) else fail :total_too_large,
+    remainder: Int(length.floor_mod(denominator)),
+    stretch,
+    marked: splices,
+  }
 }
 
 // The part of a counter that a reading changes.
@@ -324,11 +319,13 @@ pub spec fn CableCounter.is_lowest_with(self, metres: Int, position: Int) -> Boo
 
 pub spec fn is_possible(snapshot: Snapshot) -> Bool {
   Snapshot { first_numerator, denominator, position, splices } = snapshot
-  is_cable(first_numerator, splices.items())
-    and is_in_reach(first_numerator, denominator, splices.items(), position)
-    and every splice in splices.items() {
-      is_in_reach(first_numerator, denominator, splices.items(), splice.position)
-    }
+  denominator > 0
+    and is_cable(first_numerator, splices.items())
+    and is_representable(position)
+    and is_representable(
+      length_at(first_numerator, splices.items(), position).floor_div(denominator)
+    )
+    and every splice in splices.items() { is_representable(splice.position) }
 }
 
 spec fn CableCounter.has_place(self, place: Place) -> Bool {
@@ -337,10 +334,4 @@ spec fn CableCounter.has_place(self, place: Place) -> Bool {
     and is_representable(place.position)
     and is_representable(place.total)
     and is_in(@splices(), place.stretch, place.position)
-}
-
-spec fn is_in_reach(first: Int, denominator: Int, splices: [Splice], position: Int) -> Bool {
-  denominator > 0
-    and is_representable(position)
-    and is_representable(length_at(first, splices, position).floor_div(denominator))
 }

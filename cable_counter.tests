@@ -252,7 +252,9 @@ test refusal_to_resume {
   3, 2, largest, []                          => :total_too_large
   3, 8, 0, [(smallest, 4)]                   => :splice_out_of_reach
   1, 1, 0, [(0, largest), (1, 1)]            => none
-  1, 1, 0, [(0, largest), (2, 1)]            => :splice_out_of_reach
+  1, 1, 0, [(0, largest), (2, 1)]            => none
+  1, 1, 2, [(0, largest), (2, 1)]            => :total_too_large
+  largest, 1, 0, [(-largest, largest)]       => none
   1, 1, largest, [(-largest, 1)]             => none
   1, largest, largest, [(-largest, largest)] => :total_too_large
 }
@@ -268,5 +270,5 @@ test wording {
   :move_too_large           => "the total would move by more than 2^63 - 1 metres in one reading"
   :count_too_large          => "the pulses to go are too many for one 64-bit reading"
   :splices_out_of_order     => "each splice must be beyond the one before it"
-  :splice_out_of_reach      => "a splice must be within 2^63 - 1 pulses and metres of zero"
+  :splice_out_of_reach      => "a splice must be within 2^63 - 1 pulses of zero"
 }

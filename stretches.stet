@@ -59,13 +59,21 @@ pub fn walk(first: Int, splices: [Splice], start_stretch: Int, start: Int, end: 
   Walk { stretch, length: length + (i128(end) - at) * numerator_in(first, splices, stretch) }
 }
 
+// Finds the stretch that a position is in, and the cable's whole length there.
+pub fn measure(first: Int, splices: [Splice], position: Int) -> Walk {
+  proved require is_cable(first, splices)
+  claim is_in(splices, result.stretch, position)
+  claim result.length == length_at(first, splices, position)
+
+  // The walk starts in stretch 0, where the length is just the position times the first numerator.
+  start = if splices.first() is some(splice) { splice.position } else { 0 }
+  walked = walk(first, splices, 0, start, position)
+  Walk { ..walked, length: i128(start) * first + walked.length }
+}
+
 // The lowest position where the cable has at least this length. It may be too far off for an Int.
 pub fn position_reaching(first: Int, splices: [Splice], goal: i128) -> i128 {
   proved require is_cable(first, splices), is_measurable(goal)
-  proved require every splice in splices {
-    is_measurable(length_at(first, splices, splice.position))
-  }
-
   claim length_at(first, splices, result - 1) < goal <= length_at(first, splices, result)
 
   // Stretch 0 is measured from position 0, even if a splice ends it before there.
