@@ -74,6 +74,10 @@ fn main() {
   pulses = resumed.pulses_to_go(10)
   _ = resumed.read(pulses)
   Console.print("{pulses} pulses to {resumed.total} m")  // 19 pulses to 10 m
+
+  // The cable beyond the splice turns out to be 5/8 of a metre a pulse.
+  moved = resumed.correct_stretch(1, 5)
+  Console.print("{moved} m more, so {resumed.total} m")  // 2 m more, so 12 m
 }
 ```
 
@@ -82,6 +86,7 @@ fn main() {
 | `CableCounter.new(numerator, denominator)` | Makes a counter at position 0. Both numbers have to be at least 1. This numerator holds everywhere before the first splice, even below zero. |
 | `read(count)` | Takes any Int, and returns how many whole metres the total has moved by. It's refused if the position, the total or the move would be beyond 2^63 - 1 in either direction. |
 | `mark_splice(numerator)` | Gives a numerator of at least 1 to all the cable beyond the present position, and forgets every splice at or beyond it. It's refused if that would leave more than `max_splices`, which is 100. |
+| `correct_stretch(stretch, numerator)` | Gives one stretch the numerator that it should always have had, and returns how many whole metres the total has moved by. Stretch 0 is before the first splice, and stretch 1 begins there. It may be behind, under you or ahead, and every splice stays. It's refused if there's no such stretch, the numerator is below 1, or the total or the move would be beyond 2^63 - 1 in either direction. |
 | `pulses_to_go(metres)` | Returns the count from here to the lowest position whose total is at least that. It may be zero or negative, and is refused if no single accepted reading could get there. |
 | `position`, `total`, `remainder`, `first_numerator`, `denominator` | Can be read. The length at `position` is `total + remainder / denominator` metres. |
 | `splices()` | Lends the splices in order, including any that are ahead. Each `Splice` has a `position` and a `numerator`. |

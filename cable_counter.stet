@@ -54,6 +54,8 @@ pub type Refusal =
   | count_too_large
   | splices_out_of_order
   | splice_out_of_reach
+  | no_such_stretch
+  | correction_too_large
 
 Refusal is Shown {
   fn text(self) -> Text {
@@ -67,6 +69,8 @@ Refusal is Shown {
       :count_too_large => "the pulses to go are too many for one 64-bit reading"
       :splices_out_of_order => "each splice must be beyond the one before it"
       :splice_out_of_reach => "a splice must be within 2^63 - 1 pulses of zero"
+      :no_such_stretch => "a stretch's number must be from 0 to the number of splices"
+      :correction_too_large => "the correction would move the total by more than 2^63 - 1 metres"
     }
   }
 }
@@ -138,6 +142,26 @@ pub fn CableCounter.mark_splice(edit self, numerator: Int) fails Refusal {
     later_splices_dont_count(@first_numerator, before, @stretch, splice.position)
     later_splices_dont_count(@first_numerator, after, @stretch, splice.position)
   }
+}
+
+// Gives one stretch the numerator that it should always have had, and returns how many whole metres
+// the total has moved by. Stretch 0 is before the first splice, and stretch 1 begins there.
+pub fn CableCounter.correct_stretch(edit self, stretch: Int, numerator: Int) -> Int fails Refusal {
+  claim never allocates
+
+  if not (0 <= stretch <= @splices().size) { fail :no_such_stretch }
+  var snapshot = @save()
+  if stretch == 0 {
+    snapshot.first_numerator = numerator
+  } else {
+    snapshot.splices.set_numerator(stretch - 1, numerator)
+  }
+
+  // Resuming checks the numerator, and works the total out again.
+  corrected = CableCounter.resume(snapshot)
+  moved = narrowed(i128(corrected.total) - @total) else fail :correction_too_large
+  self = corrected
+  moved
 }
 
 // Adds some pulses, which are negative for cable that's hauled back, and returns how many whole

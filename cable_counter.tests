@@ -21,6 +21,18 @@ fn spliced_once() -> CableCounter {
   cable
 }
 
+// This is at position 30, and has gone from 3/8 to 4/8 at position 10, and to 6/8 at 20.
+fn short_cable() -> CableCounter {
+  var cable = CableCounter.new(3, 8)
+  for numerator in [4, 6] {
+    _ = cable.read(10)
+    cable.mark_splice(numerator)
+  }
+
+  _ = cable.read(10)
+  cable
+}
+
 // This has a splice at each position from 1 to 100, and is at the last of them.
 fn full_of_splices() -> CableCounter {
   var cable = CableCounter.new(3, 8)
@@ -52,13 +64,7 @@ test "a splice stays when it's hauled back, and applies again when it's paid out
 }
 
 test "a repair forgets the splices beyond it" {
-  var cable = CableCounter.new(3, 8)
-  for numerator in [4, 6] {
-    _ = cable.read(10)
-    cable.mark_splice(numerator)
-  }
-
-  _ = cable.read(10)
+  var cable = short_cable()
   expect cable.state() == (30, 16, 2)
   expect cable.read(-15) == -10
   cable.mark_splice(5)
@@ -184,6 +190,107 @@ test "the pulses to go can be any 64-bit count, and no more" {
   expect cable.pulses_to_go(1 - (1 << 60)) fails :count_too_large
 }
 
+test "a correction behind moves the total, and applies when that stretch is hauled back" {
+  var cable = short_cable()
+  expect cable.correct_stretch(1, 5) == 1 and cable.state() == (30, 17, 4)
+  expect cable.splice_pairs() == [(10, 5), (20, 6)]
+  expect cable.read(-15) == -11 and cable.state() == (15, 6, 7)
+  expect cable.read(-15) == -6 and cable.state() == (0, 0, 0)
+}
+
+test "correcting the first stretch, and then correcting it back, restores the counter" {
+  var cable = short_cable()
+  expect cable.correct_stretch(0, 2) == -1 and cable.state() == (30, 15, 0)
+  expect cable.first_numerator == 2
+  expect cable.correct_stretch(0, 3) == 1 and cable == short_cable()
+}
+
+test "giving a stretch the numerator that it has changes nothing" {
+  (stretch, numerator) = each((0, 3), (1, 4), (2, 6))
+  var cable = short_cable()
+  expect cable.correct_stretch(stretch, numerator) == 0 and cable == short_cable()
+}
+
+test "a splice stays when a correction gives its two sides the same numerator" {
+  var cable = short_cable()
+  expect cable.correct_stretch(2, 4) == -3 and cable.state() == (30, 13, 6)
+  expect cable.splice_pairs() == [(10, 4), (20, 4)]
+}
+
+test "a correction ahead leaves the total alone, and applies when that stretch is paid out" {
+  var cable = short_cable()
+  _ = cable.read(-25)
+  expect cable.state() == (5, 1, 7) and cable.pulses_to_go(10) == 17
+  expect cable.correct_stretch(1, 7) == 0 and cable.state() == (5, 1, 7)
+  expect cable.pulses_to_go(10) == 13
+  expect cable.read(25) == 19 and cable.state() == (30, 20, 0)
+}
+
+test "a larger first numerator lowers the total if the first splice is below zero" {
+  var cable = CableCounter.new(3, 8)
+  _ = cable.read(-4)
+  cable.mark_splice(7)
+  _ = cable.read(4)
+  expect cable.state() == (0, 2, 0)
+  expect cable.correct_stretch(0, 5) == -1 and cable.state() == (0, 1, 0)
+  expect cable.read(-6) == -5 and cable.state() == (-6, -4, 2)
+}
+
+test "a correction needs a stretch that's there, and a positive numerator" {
+  var cable = short_cable()
+  expect cable.correct_stretch(each(3, -1, largest, smallest), each(5, 0)) fails :no_such_stretch
+  expect cable.correct_stretch(each(0..=2), each(0, smallest)) fails :numerator_not_positive
+  expect cable == short_cable()
+}
+
+test "a correction is refused if the total would be too large" {
+  sign = each(1, -1)
+  var cable = CableCounter.new(1, 1)
+  _ = cable.read(sign * (1 << 62))
+  before = cable
+  expect cable.correct_stretch(0, 2) fails :total_too_large
+  expect cable == before
+  _ = cable.read(-sign)
+  expect cable.correct_stretch(0, 2) == sign * ((1 << 62) - 1)
+  expect cable.total == sign * (largest - 1)
+}
+
+test "a correction is refused if the move would be too large, though the total would fit" {
+  var cable = CableCounter.new(1, 1)
+  _ = cable.read(-2)
+  cable.mark_splice(1)
+  _ = cable.read(largest)
+  before = cable
+  expect cable.correct_stretch(0, (1 << 62) + 1) fails :correction_too_large
+  expect cable == before
+  expect cable.correct_stretch(0, 1 << 62) == 1 - largest and cable.total == -1
+}
+
+test "a correction may put a splice too many metres away to be read to" {
+  var cable = short_cable()
+  _ = cable.read(-25)
+  before = cable
+  expect cable.correct_stretch(1, largest) == 0
+  expect cable.read(15) fails :total_too_large
+  expect cable.pulses_to_go(10) == 6 and cable.pulses_to_go(largest) fails :total_too_large
+
+  cable = CableCounter.resume(json.decode<Snapshot>(json.encode(cable.save())))
+  expect cable.splice_pairs() == [(10, largest), (20, 6)]
+  expect cable.correct_stretch(1, 4) == 0 and cable == before
+}
+
+test "a crossing is corrected after two digits were swapped" {
+  var cable = CableCounter.new(12_723_450, 10_000_000_000)
+  _ = cable.read(100_000_000)
+  cable.mark_splice(12_691_778)
+  _ = cable.read(4_000_000_000)
+  cable.mark_splice(12_723_450)
+  _ = cable.read(80_000_000)
+  expect cable.total == 5_305_733
+  expect cable.correct_stretch(1, 12_619_778) == -28_800
+  expect cable.total == 5_276_933 and cable.remainder == 3_000_000_000
+}
+
 test "a counter carries on from JSON and from bytes, with the splice that was ahead" {
   var cable = spliced_once()
   _ = cable.read(-12)
@@ -271,4 +378,6 @@ test wording {
   :count_too_large          => "the pulses to go are too many for one 64-bit reading"
   :splices_out_of_order     => "each splice must be beyond the one before it"
   :splice_out_of_reach      => "a splice must be within 2^63 - 1 pulses of zero"
+  :no_such_stretch          => "a stretch's number must be from 0 to the number of splices"
+  :correction_too_large     => "the correction would move the total by more than 2^63 - 1 metres"
 }

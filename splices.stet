@@ -42,6 +42,12 @@ internal fn Splices.replace_from(edit self, kept: Int, splice: Splice) {
   @size = kept + 1
 }
 
+internal fn Splices.set_numerator(edit self, index: Int, numerator: Int) {
+  require 0 <= index < @size
+
+  @slots[index].numerator = numerator
+}
+
 // Formats write only the slots that are in use.
 pub Splices is StandIn {
   rejection = "can't have more than 100 splices"
