@@ -93,6 +93,38 @@ fn Pair.mark(edit self, numerator: Int) {
   @expect_agreement()
 }
 
+fn Pair.correct(edit self, stretch: Int, numerator: Int) {
+  if stretch < 0 or stretch > @model.splices.size {
+    expect @cable.correct_stretch(stretch, numerator) fails :no_such_stretch
+  } else if numerator < 1 {
+    expect @cable.correct_stretch(stretch, numerator) fails :numerator_not_positive
+  } else {
+    var right = copy @model
+    edit mistyped = if stretch == 0 {
+      right.numerator
+    } else {
+      right.splices[stretch - 1].numerator
+    }
+
+    mistyped = numerator
+    total = right.total_at(big(@model.position))
+    moved = total.sub(@model.total_at(big(@model.position)))
+    if not is_in_range(total) {
+      expect @cable.correct_stretch(stretch, numerator) fails :total_too_large
+    } else if not is_in_range(moved) {
+      expect @cable.correct_stretch(stretch, numerator) fails :correction_too_large
+    } else {
+      expect big(@cable.correct_stretch(stretch, numerator)) == moved
+      @model = right
+    }
+  }
+
+  @expect_agreement()
+}
+
+// Now and then this is one too low or one too high.
+fn Pair.some_stretch(self, edit rng: random.Rng) -> Int { rng.between(-1, @model.splices.size + 1) }
+
 fn Pair.ask(self, metres: Int) {
   position = @model.lowest_position_with(metres)
   var refusal: Refusal? = none
@@ -113,6 +145,7 @@ fn Pair.ask(self, metres: Int) {
 fn Pair.expect_agreement(self) {
   here = big(@model.position)
   expect @cable.position == @model.position and @cable.splices() == @model.splices
+  expect @cable.first_numerator == @model.numerator and @cable.denominator == @model.denominator
   expect big(@cable.total) == @model.total_at(here)
   expect big(@cable.total).mul_int(@model.denominator).add_int(@cable.remainder)
     == @model.length_at(here)
@@ -120,7 +153,7 @@ fn Pair.expect_agreement(self) {
 }
 
 type Positive = Int where it > 0
-type Step = reading(Int) | mark(Int) | ask(Int)
+type Step = reading(Int) | mark(Int) | correction(Int, Int) | ask(Int)
 
 test "it agrees with the model" (numerator: Positive, denominator: Positive, steps: List<Step>) {
   var pair = Pair.new(numerator, denominator)
@@ -128,6 +161,7 @@ test "it agrees with the model" (numerator: Positive, denominator: Positive, ste
     match step {
       :reading(count) => pair.read(count)
       :mark(spliced) => pair.mark(spliced)
+      :correction(stretch, right) => pair.correct(stretch, right)
       :ask(metres) => pair.ask(metres)
     }
   }
@@ -140,6 +174,7 @@ test "it agrees with the model on a short cable" (seed: Int) {
   for _ in 0..40 {
     pair.read(rng.between(-5, 6))
     if rng.below(3) == 0 { pair.mark(rng.between(0, 9)) }
+    if rng.below(3) == 0 { pair.correct(pair.some_stretch(edit rng), rng.between(0, 9)) }
     if rng.below(8) == 0 { pair.ask(pair.cable.total + rng.between(-8, 8)) }
   }
 }
@@ -155,6 +190,10 @@ test "it agrees with the model on a cable that's full of splices" {
   expect pair.model.splices.size == 100
   for _ in 0..50 { pair.read(rng.between(-120, 130) - pair.model.position) }
   for metres in -50..300 by 25 { pair.ask(metres) }
+  for stretch in -1..=101 {
+    pair.correct(stretch, rng.between(1, 20))
+    pair.read(rng.between(-120, 130) - pair.model.position)
+  }
 }
 
 // Generated Ints lean toward small numbers. Half of these are ones where a sum or a product
@@ -176,6 +215,10 @@ test "it agrees with the model on numbers of every length" (seed: Int) {
   for _ in 0..40 {
     pair.read(of_any_length(edit rng))
     if rng.below(3) == 0 { pair.mark(positive_of_any_length(edit rng)) }
+    if rng.below(3) == 0 {
+      pair.correct(pair.some_stretch(edit rng), positive_of_any_length(edit rng))
+    }
+
     if rng.below(8) == 0 { pair.ask(of_any_length(edit rng)) }
   }
 }
