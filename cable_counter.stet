@@ -13,8 +13,9 @@ import json { Json }
 import ./scaler { is_representable }
 import ./splices as splice_list
 import ./stretches {
-  Walk, is_between, is_cable, is_in, later_splices_dont_count, length_at, length_grows, measure,
-  numerator_in, position_reaching, splices_before, walk,
+  Walk, differs_only_in, is_between, is_cable, is_in, later_splices_dont_count, length_at,
+  length_grows, measure, numerator_in, one_stretch_changes, position_reaching, pulses_in,
+  splices_before, walk, worth,
 }
 
 must not panic
@@ -134,20 +135,33 @@ pub fn CableCounter.mark_splice(edit self, numerator: Int) fails Refusal {
   // The cable is as it was up to here.
   spec after = @marked.items()
   prove after[..@stretch] == before[..@stretch]
-  prove every splice in after {
-    length_at(@first_numerator, after, splice.position)
-      == length_at(@first_numerator, before, splice.position)
-  } by {
-    // Neither the forgotten splices nor the new one count there.
-    later_splices_dont_count(@first_numerator, before, @stretch, splice.position)
-    later_splices_dont_count(@first_numerator, after, @stretch, splice.position)
-  }
+  proof later_splices_dont_count(@first_numerator, before, @stretch, @position)
+  proof later_splices_dont_count(@first_numerator, after, @stretch, @position)
 }
 
 // Gives one stretch the numerator that it should always have had, and returns how many whole metres
 // the total has moved by. Stretch 0 is before the first splice, and stretch 1 begins there.
 pub fn CableCounter.correct_stretch(edit self, stretch: Int, numerator: Int) -> Int fails Refusal {
+  claim succeeds == (old self).can_correct(stretch, numerator)
+  claim if succeeds {
+    @total == (old self).corrected_total(stretch, numerator) and result == @total - old @total
+  }
+
+  claim if succeeds {
+    @numerator_of(stretch) == numerator
+      and differs_only_in(
+        stretch,
+        old @first_numerator,
+        (old self).splices(),
+        @first_numerator,
+        @splices(),
+      )
+  }
+
+  claim @position == old @position and @denominator == old @denominator
+  claim if fails { identical(self, old self) }
   claim never allocates
+  claim terminates
 
   if not (0 <= stretch <= @splices().size) { fail :no_such_stretch }
   var snapshot = @save()
@@ -156,6 +170,15 @@ pub fn CableCounter.correct_stretch(edit self, stretch: Int, numerator: Int) -> 
   } else {
     snapshot.splices.set_numerator(stretch - 1, numerator)
   }
+
+  proof one_stretch_changes(
+    stretch,
+    @first_numerator,
+    @splices(),
+    snapshot.first_numerator,
+    snapshot.splices.items(),
+    @position,
+  )
 
   // Resuming checks the numerator, and works the total out again.
   corrected = CableCounter.resume(snapshot)
@@ -339,6 +362,27 @@ pub spec fn CableCounter.can_read_to(self, position: Int) -> Bool {
 // The total never falls as the position rises, so only the position before needs a look.
 pub spec fn CableCounter.is_lowest_with(self, metres: Int, position: Int) -> Bool {
   @total_at(position - 1) < metres <= @total_at(position)
+}
+
+pub spec fn CableCounter.numerator_of(self, stretch: Int) -> Int {
+  require 0 <= stretch <= @splices().size
+
+  worth(@first_numerator, @splices(), stretch)
+}
+
+// Each pulse of the stretch that's been counted gains the difference between the two numerators.
+pub spec fn CableCounter.corrected_total(self, stretch: Int, numerator: Int) -> Int {
+  require 0 <= stretch <= @splices().size
+
+  gain = (numerator - @numerator_of(stretch)) * pulses_in(@splices(), stretch, @position)
+  (@length(@position) + gain).floor_div(@denominator)
+}
+
+pub spec fn CableCounter.can_correct(self, stretch: Int, numerator: Int) -> Bool {
+  0 <= stretch <= @splices().size
+    and numerator >= 1
+    and is_representable(@corrected_total(stretch, numerator))
+    and is_representable(@corrected_total(stretch, numerator) - @total)
 }
 
 pub spec fn is_possible(snapshot: Snapshot) -> Bool {

@@ -3,10 +3,13 @@
 // A claim says nothing about a call that panics, so the laws that do arithmetic also rule that out.
 import bytes { Bytes }
 import json { Json }
-import ./cable_counter { CableCounter, Snapshot }
+import ./cable_counter { CableCounter, Snapshot, Splice }
 import ./remainders { count_that_leaves, every_step_is_reached }
 import ./scaler { Scaler, is_representable }
-import ./stretches { later_splices_dont_count, length_at, length_grows, stretch_is_even }
+import ./stretches {
+  later_splices_dont_count, length_at, length_grows, one_stretch_changes, pulses_in,
+  stretch_is_even,
+}
 
 // However the counts are split among calls, the total is their sum, converted at once and rounded
 // down. A count that's refused is left out, and doesn't disturb the others.
@@ -205,25 +208,102 @@ pub fn snapshot_bytes_read_back(logbook: Logbook) -> Bool {
     and bytes.try_decode<Logbook>(bytes.encode(logbook)) == logbook
 }
 
-// However a counter was made or resumed, a new one comes to it by readings and marks alone. This is
-// worded without is_possible, so that a slip there can't let an impossible snapshot in.
+// However a counter was made or resumed, a new one comes to it by readings, marks and corrections
+// alone. This is worded without is_possible, so that a slip there can't let an impossible snapshot
+// in.
 pub fn every_counter_is_reachable(goal: CableCounter) -> Bool {
   claim succeeds and result
   claim never panics
   claim terminates
 
-  var cable = CableCounter.new(goal.first_numerator, goal.denominator)
+  // While every numerator is 1, every position can be read to.
+  var cable = CableCounter.new(1, goal.denominator)
   for i, splice in goal.splices() {
-    invariant cable.splices() == goal.splices()[..i]
+    invariant cable.splices().size == i
+    invariant every j in 0..i { cable.splices()[j].position == goal.splices()[j].position }
+    invariant every earlier in cable.splices() { earlier.numerator == 1 }
 
-    proof later_splices_dont_count(goal.first_numerator, goal.splices(), i, splice.position)
+    proof ones_count_pulses(cable.splices(), splice.position)
     creep(edit cable, splice.position)
     prove cable.splices().filter(earlier => earlier.position < cable.position) == cable.splices()
-    cable.mark_splice(splice.numerator)
+    cable.mark_splice(1)
   }
 
+  // Back in stretch 0, correcting the others doesn't move the total.
+  start = min(min(0, goal.position), goal.splices().first()?.position else 0)
+  proof ones_count_pulses(cable.splices(), start)
+  creep(edit cable, start)
+  for i, splice in goal.splices() {
+    invariant cable.first_numerator == 1 and cable.position == start
+    invariant cable.denominator == goal.denominator
+    invariant cable.splices().size == goal.splices().size
+    invariant every j, laid in cable.splices() {
+      laid.position == goal.splices()[j].position
+        and (j >= i or laid.numerator == goal.splices()[j].numerator)
+    }
+
+    prove pulses_in(cable.splices(), i + 1, start) == 0
+    _ = cable.correct_stretch(i + 1, splice.numerator)
+  }
+
+  prove cable.splices() == goal.splices()
+  raise_first_numerator(edit cable, goal)
   creep(edit cable, goal.position)
   cable == goal
+}
+
+proof fn ones_count_pulses(splices: [Splice], position: Int) {
+  require every splice in splices { splice.numerator == 1 }
+  claim length_at(1, splices, position) == position
+
+  if splices.last() is some(last) {
+    ones_count_pulses(splices[..splices.size - 1], min(position, last.position))
+  }
+}
+
+// Raising it lowers the total, and paying out raises that, so this takes turns to stay in range.
+fn raise_first_numerator(edit cable: CableCounter, goal: CableCounter) {
+  proved require cable.splices() == goal.splices() and cable.denominator == goal.denominator
+  proved require cable.first_numerator <= goal.first_numerator and cable.position <= goal.position
+  proved require pulses_in(goal.splices(), 0, cable.position) <= 0
+  claim succeeds and cable.first_numerator == goal.first_numerator
+  claim cable.splices() == goal.splices() and cable.denominator == goal.denominator
+
+  while cable.first_numerator < goal.first_numerator {
+    invariant cable.splices() == goal.splices() and cable.denominator == goal.denominator
+    invariant cable.first_numerator <= goal.first_numerator and cable.position <= goal.position
+    invariant pulses_in(goal.splices(), 0, cable.position) <= 0
+    decreases goal.first_numerator - cable.first_numerator + goal.position - cable.position
+
+    spec here = cable.position
+    if cable.total < 0 and cable.position < goal.position {
+      proof length_grows(cable.first_numerator, cable.splices(), here, here + 1)
+      prove if here == 0 and pulses_in(goal.splices(), 0, 1) > 0 { cable.length(here) == 0 } by {
+        later_splices_dont_count(cable.first_numerator, cable.splices(), 0, here)
+      }
+
+      prove cable.length(here) < 0
+      prove cable.total <= cable.total_at(here + 1) < cable.total + (1 << 63)
+      _ = cable.read(1)
+    } else {
+      spec next = cable.corrected_total(0, cable.first_numerator + 1)
+      proof one_stretch_changes(
+        0,
+        cable.first_numerator,
+        cable.splices(),
+        goal.first_numerator,
+        goal.splices(),
+        here,
+      )
+      prove cable.total - (1 << 63) < next <= cable.total
+      prove if here == goal.position {
+        goal.length(here) <= cable.length(here) + pulses_in(goal.splices(), 0, here)
+      }
+
+      prove if here == goal.position { goal.total <= next }
+      _ = cable.correct_stretch(0, cable.first_numerator + 1)
+    }
+  }
 }
 
 // Goes a pulse at a time, since that's never too large a move.

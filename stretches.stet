@@ -67,6 +67,8 @@ pub fn measure(first: Int, splices: [Splice], position: Int) -> Walk {
 
   // The walk starts in stretch 0, where the length is just the position times the first numerator.
   start = if splices.first() is some(splice) { splice.position } else { 0 }
+  proof from_its_start(first, splices, 0, start)
+  proof length_fits(first, splices, position)
   walked = walk(first, splices, 0, start, position)
   Walk { ..walked, length: i128(start) * first + walked.length }
 }
@@ -88,6 +90,7 @@ pub fn position_reaching(first: Int, splices: [Splice], goal: i128) -> i128 {
     }
 
     proof from_its_start(first, splices, i, splice.position)
+    proof length_fits(first, splices, splice.position)
     length_at_splice = length + (i128(splice.position) - at) * numerator
     if length_at_splice >= goal { break }
     at = splice.position
@@ -95,6 +98,8 @@ pub fn position_reaching(first: Int, splices: [Splice], goal: i128) -> i128 {
     numerator = splice.numerator
     spec stretch += 1
   }
+
+  proof length_fits(first, splices, at)
 
   // Rounding the excess down rounds the shortfall up.
   position = at - (length - goal).floor_div(numerator)
@@ -150,10 +155,66 @@ spec fn touches(splices: [Splice], stretch: Int, position: Int) -> Bool {
 
 pub spec fn is_between(position: Int, a: Int, b: Int) -> Bool { min(a, b) < position < max(a, b) }
 
-spec fn worth(first: Int, splices: [Splice], stretch: Int) -> Int {
+pub spec fn worth(first: Int, splices: [Splice], stretch: Int) -> Int {
   require 0 <= stretch <= splices.size
 
   if stretch == 0 { first } else { splices[stretch - 1].numerator }
+}
+
+// How many of a stretch's pulses count toward the length at a position. Stretch 0 is measured from
+// position 0, so its count may be negative.
+pub spec fn pulses_in(splices: [Splice], stretch: Int, position: Int) -> Int {
+  require 0 <= stretch <= splices.size
+
+  end = if stretch == splices.size { position } else { min(position, splices[stretch].position) }
+  if stretch == 0 { end } else { max(end - splices[stretch - 1].position, 0) }
+}
+
+// Two cables are spliced in the same places, and have the same numerator on every other stretch.
+pub spec fn differs_only_in(
+  stretch: Int,
+  first: Int,
+  splices: [Splice],
+  new_first: Int,
+  new_splices: [Splice],
+) -> Bool {
+  new_splices.size == splices.size
+    and (stretch == 0 or new_first == first)
+    and every i in 0..splices.size {
+      new_splices[i].position == splices[i].position
+        and (stretch == i + 1 or new_splices[i].numerator == splices[i].numerator)
+    }
+}
+
+pub proof fn one_stretch_changes(
+  stretch: Int,
+  first: Int,
+  splices: [Splice],
+  new_first: Int,
+  new_splices: [Splice],
+  position: Int,
+) {
+  require is_cable(first, splices), 0 <= stretch <= splices.size
+  require differs_only_in(stretch, first, splices, new_first, new_splices)
+  claim length_at(new_first, new_splices, position) - length_at(first, splices, position)
+    == (worth(new_first, new_splices, stretch) - worth(first, splices, stretch))
+      * pulses_in(splices, stretch, position)
+
+  if splices.last() is some(last) {
+    rest = splices.size - 1
+    if stretch == splices.size {
+      prove new_splices[..rest] == splices[..rest]
+    } else {
+      one_stretch_changes(
+        stretch,
+        first,
+        splices[..rest],
+        new_first,
+        new_splices[..rest],
+        min(position, last.position),
+      )
+    }
+  }
 }
 
 // The splices that are at or beyond a position make no difference to the length there.
@@ -200,6 +261,16 @@ pub proof fn length_grows(first: Int, splices: [Splice], a: Int, b: Int) {
   if splices.last() is some(last) {
     length_grows(first, splices[..splices.size - 1], min(a, last.position), min(b, last.position))
   }
+}
+
+// The length at any 64-bit position fits in an i128, even where the total is far out of range.
+proof fn length_fits(first: Int, splices: [Splice], position: Int) {
+  require is_cable(first, splices), -(1 << 63) <= position < 1 << 63
+  claim -(1 << 126) + (1 << 63) <= length_at(first, splices, position) < 1 << 127
+
+  start = if splices.first() is some(splice) { min(position, splice.position) } else { position }
+  from_its_start(first, splices, 0, start)
+  length_grows(first, splices, start, position)
 }
 
 pub proof fn splices_before(splices: [Splice], stretch: Int, position: Int) {
