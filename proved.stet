@@ -7,7 +7,7 @@ import ./cable_counter { CableCounter, Snapshot, Splice }
 import ./remainders { count_that_leaves, every_step_is_reached }
 import ./scaler { Scaler, is_representable }
 import ./stretches {
-  later_splices_dont_count, length_at, length_grows, one_stretch_changes, pulses_in,
+  later_splices_dont_count, length_at, length_grows, numerator_in, one_stretch_changes, pulses_in,
   stretch_is_even,
 }
 
@@ -182,6 +182,104 @@ pub fn pulses_to_go_are_just_enough(before: CableCounter, metres: Int, fewer: In
   _ = short.read(fewer) catch _ { return true }
   proof total_follows_the_drum(before, short.position, before.position + count - 1)
   short.total < metres
+}
+
+// After a correction, each pulse of that stretch is worth the new numerator, and every other pulse
+// is worth what it was. A pulse is named by the position that it ends at.
+pub fn only_that_stretch_is_corrected(
+  before: CableCounter,
+  stretch: Int,
+  numerator: Int,
+  pulse: Int,
+) -> ProofOnly<Bool> {
+  claim result
+
+  var cable = copy before
+  _ = cable.correct_stretch(stretch, numerator) catch _ { return proof_only(true) }
+  spec splices = before.splices()
+  spec is_inside = (stretch == 0 or splices[stretch - 1].position < pulse)
+    and (stretch == splices.size or pulse <= splices[stretch].position)
+  proof one_stretch_changes(
+    stretch,
+    before.first_numerator,
+    splices,
+    cable.first_numerator,
+    cable.splices(),
+    pulse,
+  )
+  proof one_stretch_changes(
+    stretch,
+    before.first_numerator,
+    splices,
+    cable.first_numerator,
+    cable.splices(),
+    pulse - 1,
+  )
+  prove if is_inside { cable.length(pulse) - cable.length(pulse - 1) == numerator } by {
+    stretch_is_even(cable.first_numerator, cable.splices(), stretch, pulse - 1, pulse)
+  }
+
+  proof_only(
+    cable.length(pulse) - cable.length(pulse - 1)
+      == if is_inside { numerator } else { before.length(pulse) - before.length(pulse - 1) }
+  )
+}
+
+// If a correction is accepted then so is correcting it back, which gives back its metres and
+// restores the counter. So a mistyped correction can always be undone.
+pub fn correcting_back_restores(before: CableCounter, stretch: Int, numerator: Int) -> Bool {
+  claim succeeds and result
+  claim never panics
+
+  var cable = copy before
+  out = cable.correct_stretch(stretch, numerator) catch _ { return true }
+  original = numerator_in(before.first_numerator, before.splices(), stretch)
+  prove cable.corrected_total(stretch, original) == before.total by {
+    one_stretch_changes(
+      stretch,
+      cable.first_numerator,
+      cable.splices(),
+      before.first_numerator,
+      before.splices(),
+      before.position,
+    )
+  }
+
+  back = cable.correct_stretch(stretch, original)
+  prove cable.splices() == before.splices()
+  proof equal_counters_are_the_same(cable, before)
+  back == -out and cable == before
+}
+
+pub fn same_numerator_changes_nothing(before: CableCounter, stretch: Int) -> Bool {
+  require 0 <= stretch <= before.splices().size
+  claim succeeds and result
+
+  var cable = copy before
+  moved =
+    cable.correct_stretch(stretch, numerator_in(before.first_numerator, before.splices(), stretch))
+  prove cable.splices() == before.splices()
+  proof equal_counters_are_the_same(cable, before)
+  moved == 0 and cable == before
+}
+
+// Cable that's still ahead can take any positive numerator, and what's been counted doesn't move.
+pub fn correction_ahead_moves_nothing(before: CableCounter, stretch: Int, numerator: Int) -> Bool {
+  require 1 <= stretch <= before.splices().size, numerator >= 1
+  require before.position <= before.splices()[stretch - 1].position
+  claim succeeds and result
+
+  var cable = copy before
+  moved = cable.correct_stretch(stretch, numerator)
+  proof one_stretch_changes(
+    stretch,
+    before.first_numerator,
+    before.splices(),
+    cable.first_numerator,
+    cable.splices(),
+    before.position,
+  )
+  moved == 0 and cable.total == before.total and cable.remainder == before.remainder
 }
 
 pub fn resume_undoes_a_counters_save(cable: CableCounter) -> Bool {
