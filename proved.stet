@@ -246,8 +246,6 @@ pub fn correcting_back_restores(before: CableCounter, stretch: Int, numerator: I
   }
 
   back = cable.correct_stretch(stretch, original)
-  prove cable.splices() == before.splices()
-  proof equal_counters_are_the_same(cable, before)
   back == -out and cable == before
 }
 
@@ -258,7 +256,6 @@ pub fn same_numerator_changes_nothing(before: CableCounter, stretch: Int) -> Boo
   var cable = copy before
   moved =
     cable.correct_stretch(stretch, numerator_in(before.first_numerator, before.splices(), stretch))
-  prove cable.splices() == before.splices()
   proof equal_counters_are_the_same(cable, before)
   moved == 0 and cable == before
 }
@@ -271,14 +268,6 @@ pub fn correction_ahead_moves_nothing(before: CableCounter, stretch: Int, numera
 
   var cable = copy before
   moved = cable.correct_stretch(stretch, numerator)
-  proof one_stretch_changes(
-    stretch,
-    before.first_numerator,
-    before.splices(),
-    cable.first_numerator,
-    cable.splices(),
-    before.position,
-  )
   moved == 0 and cable.total == before.total and cable.remainder == before.remainder
 }
 
@@ -344,7 +333,6 @@ pub fn every_counter_is_reachable(goal: CableCounter) -> Bool {
     _ = cable.correct_stretch(i + 1, splice.numerator)
   }
 
-  prove cable.splices() == goal.splices()
   raise_first_numerator(edit cable, goal)
   creep(edit cable, goal.position)
   cable == goal
@@ -359,7 +347,8 @@ proof fn ones_count_pulses(splices: [Splice], position: Int) {
   }
 }
 
-// Raising it lowers the total, and paying out raises that, so this takes turns to stay in range.
+// With a splice below zero, a larger first numerator lowers the total. Paying out raises it, so
+// this takes turns between the two, and the total stays in range.
 fn raise_first_numerator(edit cable: CableCounter, goal: CableCounter) {
   proved require cable.splices() == goal.splices() and cable.denominator == goal.denominator
   proved require cable.first_numerator <= goal.first_numerator and cable.position <= goal.position
@@ -376,11 +365,12 @@ fn raise_first_numerator(edit cable: CableCounter, goal: CableCounter) {
     spec here = cable.position
     if cable.total < 0 and cable.position < goal.position {
       proof length_grows(cable.first_numerator, cable.splices(), here, here + 1)
+
+      // The first numerator is never raised at a place where that would add to the length.
       prove if here == 0 and pulses_in(goal.splices(), 0, 1) > 0 { cable.length(here) == 0 } by {
         later_splices_dont_count(cable.first_numerator, cable.splices(), 0, here)
       }
 
-      prove cable.length(here) < 0
       prove cable.total <= cable.total_at(here + 1) < cable.total + (1 << 63)
       _ = cable.read(1)
     } else {
@@ -394,6 +384,8 @@ fn raise_first_numerator(edit cable: CableCounter, goal: CableCounter) {
         here,
       )
       prove cable.total - (1 << 63) < next <= cable.total
+
+      // The total can only fall as far as the goal's, which is in range.
       prove if here == goal.position {
         goal.length(here) <= cable.length(here) + pulses_in(goal.splices(), 0, here)
       }
