@@ -95,6 +95,9 @@ fn main() {
 
 A refused call changes nothing, and fails with a `Refusal` that says why.
 
+A correction is judged only by the total at the present position. It may leave some other part of
+the cable more than 2^63 - 1 metres from zero, and then a reading that would end there is refused.
+
 A counter's `Snapshot` is a different type from a scaler's. It has the ratio, the position and the
 splices, and `resume` works the total out again. Its numbers are checked by `resume`, and not as
 they're decoded, except that a list of more than 100 splices doesn't decode. It has no checksum
@@ -162,17 +165,27 @@ stop at the package's edge: adding up a scaler's results, and storing what's sav
 - A reading moves the position by its count, returns how far the total moved, and leaves the ratios
   and splices alone. It's refused exactly when the position, the total or the move would be beyond
   2^63 - 1 in either direction, and then nothing changes.
-- With no mark between them, accepted readings that add up to zero give back their metres and
-  restore the counter exactly.
+- With no mark or correction between them, accepted readings that add up to zero give back their
+  metres and restore the counter exactly.
 - A reading that crosses no splice measures at most two stretches, however many splices there are.
   That it takes no longer is only timed, by the benchmark.
 - A mark replaces the splices at or beyond the position, and changes nothing else. It's refused
   exactly when its numerator is below 1 or it would leave more than 100, and then nothing changes.
+- After a correction, each pulse of that stretch is worth the new ratio, and every other pulse is
+  worth what it was. It returns how far the total moved, and leaves the position, the denominator,
+  the other numerators and every splice's place alone. It's refused exactly when there's no such
+  stretch, the numerator is below 1, or the total or the move would be beyond 2^63 - 1 in either
+  direction, and then nothing changes.
+- If a correction is accepted then so is correcting it back, which gives back its metres and
+  restores the counter exactly. Giving a stretch the numerator that it has returns 0 and changes
+  nothing.
+- A stretch that begins at a splice at or beyond the position accepts any numerator of at least 1,
+  and neither the total nor what's carried moves.
 - The pulses to go lead to the lowest position with enough metres, and reading them is accepted.
   They're refused exactly when no accepted reading could get there.
 - `new` accepts a ratio exactly when both its numbers are at least 1.
 - Resuming what `save` returned gives the same counter. `resume` accepts just the snapshots that a
-  new counter could come to by readings and marks.
+  new counter could come to by readings, marks and corrections.
 - A snapshot reads back the same from JSON or bytes, by itself or in a record with a text beside it.
 - None of its calls panics, and each one ends. The compiler checks that they don't allocate, with
   the same limits as for a scaler. Writing and reading JSON or bytes allocates, as does printing a
