@@ -132,64 +132,73 @@ no splices or with 100.
 
 ## What's proved
 
-These hold for every ratio, state and count. The ones about several calls are in proved.stet. They
-stop at the package's edge: adding up a scaler's results, and storing what's saved, are up to you.
+These hold for every ratio, state and count. The ones about several calls are in proved.stet.
+"Too large" means beyond 2^63 - 1 in either direction.
 
 ### Of a scaler
 - However counts are split among calls, a new scaler's results add up to the accepted counts' sum,
   converted at once and rounded down.
-- If a count is accepted then so is its opposite, which takes back the result and restores the state
-  exactly. (-2^63 has no opposite.) Any accepted counts that add up to zero do the same.
-- A count is refused exactly when its result is beyond 2^63 - 1 in either direction, and then
-  nothing changes. A ratio that's at least 0 and below 1, as a drum's is, refuses no count.
+- Accepted counts that add up to zero have results that add up to zero, and restore the scaler
+  exactly. If a count is accepted, its opposite is accepted next. (-2^63 has no opposite.)
+- A count is refused exactly when its result is too large. A ratio that's at least 0 and below 1, as
+  a drum's is, refuses no count.
 - With a ratio that isn't negative, paying out never shortens the cable, and hauling back never
   lengthens it.
-- Two scalers are `==` exactly when their three numbers are the same.
-- Resuming what `save` returned gives the same scaler, and `resume` accepts a snapshot exactly when
-  its remainder is at least 0, below its denominator, and a multiple of the ratio's common factor.
-  Those are just the remainders that some total count would leave.
-- `new` accepts every ratio whose denominator is positive. An `Invalid` names the first check that
-  failed: the denominator, the remainder's range, or whether the ratio can leave it.
-- A scaler that's written in a record beside its total, as JSON or as bytes, reads back the same.
-  That's proved for a record like the example's. Any other record writes the same three numbers, and
-  accepts just those that `resume` does.
-- `scale` never divides if the count times each of the ratio's numbers is within 2^62 of zero. On
-  the demo's drum, that's any reading of up to 461 million pulses.
-- `new`, `scale`, `save` and `resume` never panic, and always end. The compiler checks that they
-  don't allocate, but only in this package's own native build. To check yours, put
-  `claim never allocates` on the function that calls them.
+- Two scalers are `==` exactly when their numerators, denominators and remainders are the same.
+- `new` accepts a ratio exactly when its denominator is positive.
+- Resuming what `save` returned gives the same scaler. `resume` accepts a snapshot exactly when its
+  denominator is positive, and some total count would leave its remainder.
+- An `Invalid` names the first check that failed: the denominator, the remainder's range, or whether
+  the ratio can leave that remainder.
+- A scaler reads back the same from JSON or bytes, in a record like the example's. In any record,
+  it's written as the three numbers from `save`, and they're checked as `resume` checks them.
+- `scale` takes its fast path whenever the count times the numerator, and the count times the
+  denominator, are both within 2^62 of zero. On the demo's drum, that's any reading of up to 461
+  million pulses.
 
 ### Of a cable counter
 - The total and what's carried are always the exact length at the present position, in which each
   pulse is worth the ratio of its own stretch. Paying out never shortens it.
+- `new` accepts a ratio exactly when both its numbers are at least 1.
 - A reading moves the position by its count, returns how far the total moved, and leaves the ratios
-  and splices alone. It's refused exactly when the position, the total or the move would be beyond
-  2^63 - 1 in either direction, and then nothing changes.
+  and splices alone. It's refused exactly when the position, the total or the move would be too
+  large.
 - With no mark or correction between them, accepted readings that add up to zero give back their
   metres and restore the counter exactly.
-- A reading that crosses no splice measures at most two stretches, however many splices there are.
-  That it takes no longer is only timed, by the benchmark.
-- A mark replaces the splices at or beyond the position, and changes nothing else. It's refused
-  exactly when its numerator is below 1 or it would leave more than 100, and then nothing changes.
+- A reading that crosses no splice looks up at most two numerators, however many splices there are.
+- A mark adds a splice at the present position, forgets those that were at or beyond it, and changes
+  nothing else. It's refused exactly when its numerator is below 1 or it would leave more than 100
+  splices.
 - After a correction, each pulse of that stretch is worth the new ratio, and every other pulse is
-  worth what it was. It returns how far the total moved, and leaves the position, the denominator,
-  the other numerators and every splice's place alone. It's refused exactly when there's no such
-  stretch, the numerator is below 1, or the total or the move would be beyond 2^63 - 1 in either
-  direction, and then nothing changes.
-- If a correction is accepted then so is correcting it back, which gives back its metres and
+  worth what it was. It returns how far the total moved. The position, the denominator and every
+  splice's place stay as they were.
+- A correction is refused exactly when there's no such stretch, the numerator is below 1, or the
+  total or the move would be too large.
+- If a correction is accepted, so is correcting it straight back, which gives back its metres and
   restores the counter exactly. Giving a stretch the numerator that it has returns 0 and changes
   nothing.
-- A stretch that begins at a splice at or beyond the position accepts any numerator of at least 1,
-  and neither the total nor what's carried moves.
+- If a splice is here or ahead, the stretch after it can be corrected to any numerator of at least
+  1, and neither the total nor what's carried moves.
 - The pulses to go lead to the lowest position with enough metres, and reading them is accepted.
-  They're refused exactly when no accepted reading could get there.
-- `new` accepts a ratio exactly when both its numbers are at least 1.
+  They're refused exactly when no single accepted reading could get there.
 - Resuming what `save` returned gives the same counter. `resume` accepts just the snapshots that a
   new counter could come to by readings, marks and corrections.
 - A snapshot reads back the same from JSON or bytes, by itself or in a record with a text beside it.
-- None of its calls panics, and each one ends. The compiler checks that they don't allocate, with
-  the same limits as for a scaler. Writing and reading JSON or bytes allocates, as does printing a
-  refusal.
+
+### Of both
+- A refused call changes nothing.
+- No call in the two tables panics or hangs.
+- None of those calls allocates, though writing or reading JSON or bytes does, and so does printing
+  a refusal. The compiler checks this only in the package's own native build. To check yours, put
+  `claim never allocates` on the function that calls them.
+
+### Where the proofs stop
+- Adding up a scaler's results, and storing what's saved, are up to you.
+- The proofs about JSON and bytes cover reading back what was written. They don't say what becomes
+  of a save that's cut short or garbled, except that any scaler or counter that you get from one is
+  valid. It may not be the one that you saved.
+- No speed is proved. That the fast path doesn't divide, and that a reading takes no longer for
+  there being many splices, show only in the benchmark's times.
 
 ## What's only tested
 
