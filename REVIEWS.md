@@ -35,3 +35,54 @@ README.md names each of these. The owner has already accepted the first two for 
    cable, haul back 25 and correct stretch 1 to 2^63 - 1. That returns 0, and reading 15 is then
    refused. The ticket asks for this, and correcting it back mends it, but the caller has to keep
    any pulses that were refused meanwhile.
+
+## 2027-01-06: other builds, older saves and callers' proofs, at 70c5102
+No bug found. This review looked where the one above didn't, and that one's three gaps still stand.
+
+### What was tried
+The calls were made from separate projects that import the package.
+- **Other builds.** 260,000 calls on both types gave the same answers and JSON as a new big-integer
+  model, in each of the optimized, development, JavaScript and WebAssembly builds. The numbers
+  clustered around 2^32, 2^53 and 2^63.
+- **Every short history.** All 1.7 million sequences of up to seven small readings, marks and
+  corrections around zero agreed with a model that keeps each pulse's worth in a table. At each
+  step, so did the pulses to go and a save and resume.
+- **Upgrading.** 500 saves with 0 to 100 splices, written before corrections were added (9092eab),
+  read back the same from JSON and bytes. Today's code writes them identically, and the caller's
+  recorded saved types needed no change.
+- **Saves inside other data.** Scalers and counters' snapshots read back from lists, maps and
+  optional fields. An impossible scaler in an optional field is refused, and doesn't become none.
+  One type's bytes don't decode as the other's.
+- **JSON as another program might write it.** Reordered or escaped names, a byte order mark, `15.0`,
+  `-0` and an unknown field that holds a `position` of its own all read rightly. Exponents, quoted
+  numbers and `9007199254740993.0` are refused with a reason, and nothing was rounded.
+- **Times.** With 100 splices, a short reading takes 14 to 17 ns before, on or beyond them, and
+  after corrections, against 14 ns with none. Crossing all 100, the pulses to go and a correction
+  each take under 0.4 µs.
+- **Shipping.** `stet release` and `stet publish` pass, and so does a caller's `stet prove deps`.
+
+### For the owner to decide
+Neither is a wrong answer or a crash, and README.md mentions neither.
+1. **A program that says `must not panic` can't be released if it reads a counter.** README.md says
+   that no call panics, so its reader might expect this to pass:
+
+   ```stet
+   import cable/scaler/cable_counter { CableCounter }
+
+   must not panic
+
+   fn main() {
+     var cable = CableCounter.new(3, 8)
+     Console.print("{cable.read(5)}")
+   }
+   ```
+
+   It builds and prints 1, but `stet release` stops with "`read` may panic". It says the same of
+   `mark_splice`, `correct_stretch` and `pulses_to_go`, and of `resume` after those. A scaler's
+   calls pass. The counter's calls do prove under a caller's `claim never panics`, so this may be a
+   limit of the toolchain. Such a caller can release by using that claim in place of the `must`
+   line, or by `must only panic explicitly`. Should the counter pass under `must not panic`, or
+   README.md name the way round?
+2. **Publishing warns about `short_estimate_hits`** (`not-assumed`, fixed_ratio.stet:66 and 68).
+   Programs that trust the published package would have to prove again any claim that they rely on.
+   It doesn't affect `stet add` from a folder, which README.md describes.
