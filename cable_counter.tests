@@ -33,6 +33,17 @@ fn short_cable() -> CableCounter {
   cable
 }
 
+// This has armoured cable at both ends, and its total is 5,276,933.
+fn crossing() -> CableCounter {
+  var cable = CableCounter.new(12_723_450, 10_000_000_000)
+  _ = cable.read(100_000_000)
+  cable.mark_splice(12_619_778)
+  _ = cable.read(4_000_000_000)
+  cable.mark_splice(12_723_450)
+  _ = cable.read(80_000_000)
+  cable
+}
+
 // This has a splice at each position from 1 to 100, and is at the last of them.
 fn full_of_splices() -> CableCounter {
   var cable = CableCounter.new(3, 8)
@@ -364,6 +375,47 @@ test refusal_to_resume {
   largest, 1, 0, [(-largest, largest)]       => none
   1, 1, largest, [(-largest, 1)]             => none
   1, largest, largest, [(-largest, largest)] => :total_too_large
+}
+
+// Returns why some JSON doesn't resume, or else the total that it resumes at.
+fn outcome_of(saved: Str) -> Text {
+  cable = CableCounter.resume(json.decode<Snapshot>(saved)) catch e { return "{e}" }
+  "{cable.total} m"
+}
+
+test "a save with one digit changed is refused as damaged" {
+  saved = json.encode(crossing().save())
+  expect outcome_of(saved) == "5276933 m"
+  expect outcome_of(saved.replace("12619778", "12719778")).contains("damaged")
+}
+
+test "damage that's ahead is refused, though it wouldn't move the total" {
+  var cable = short_cable()
+  _ = cable.read(-25)
+  expect cable.state() == (5, 1, 7)
+  (right, wrong) = each((`"numerator":6`, `"numerator":7`), (`"position":20`, `"position":21`))
+  expect outcome_of(json.encode(cable.save()).replace(right, wrong)).contains("damaged")
+}
+
+fn with_each_bit_flipped(saved: [u8]) -> List<List<u8>> {
+  List.filled_by(saved.size * 8, bit => {
+    var flipped = copy saved
+    flipped[bit / 8] ^= 1 << (bit % 8)
+    flipped
+  })
+}
+
+test "no save with one bit flipped resumes as another counter" {
+  cable = each(short_cable(), crossing())
+  from_bytes = with_each_bit_flipped(bytes.encode(cable.save()))
+    .filter_map(saved => bytes.try_decode<Snapshot>(saved))
+  from_json = with_each_bit_flipped(json.encode(cable.save()))
+    .filter_map(saved => json.decode<Snapshot>(saved) catch _ { return none })
+  expect not from_bytes.is_empty() and not from_json.is_empty()
+  for snapshot in from_bytes + from_json {
+    resumed = CableCounter.resume(snapshot) catch _ { continue }
+    expect resumed == cable
+  }
 }
 
 fn wording(refusal: Refusal) -> Text { "{refusal}" }
