@@ -3,7 +3,7 @@
 // A claim says nothing about a call that panics, so the laws that do arithmetic also rule that out.
 import bytes { Bytes }
 import json { Json }
-import ./cable_counter { CableCounter, Snapshot, Splice }
+import ./cable_counter { CableCounter, Snapshot, Splice, Splices }
 import ./remainders { count_that_leaves, every_step_is_reached }
 import ./scaler { Scaler, is_representable }
 import ./stretches {
@@ -276,6 +276,33 @@ pub fn resume_undoes_a_counters_save(cable: CableCounter) -> Bool {
 
   resumed = CableCounter.resume(cable.save())
   resumed == cable
+}
+
+// Each of the numbers that a counter saves. A splice is named by its index.
+pub type SavedNumber =
+  | first_numerator
+  | denominator
+  | position
+  | splice_position(Int)
+  | splice_numerator(Int)
+
+// If any one number in a save has changed, to whatever value, the save doesn't resume.
+pub fn a_changed_number_is_refused(cable: CableCounter, number: SavedNumber, value: Int) -> Bool {
+  claim result
+
+  var snapshot = cable.save(), splices = copy cable.splices()
+  match number {
+    :first_numerator => snapshot.first_numerator = value
+    :denominator => snapshot.denominator = value
+    :position => snapshot.position = value
+    :splice_position(i) => if 0 <= i < splices.size { splices[i].position = value }
+    :splice_numerator(i) => if 0 <= i < splices.size { splices[i].numerator = value }
+  }
+
+  snapshot.splices = Splices.of(splices) else return false
+  if snapshot == cable.save() { return true }
+  _ = CableCounter.resume(snapshot) catch _ { return true }
+  false
 }
 
 pub data Logbook is Json, Bytes { ship: Text, cable: Snapshot }
