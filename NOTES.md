@@ -20,8 +20,8 @@ None.
    down once, however the readings were split and wherever they have been.
 7. With no mark or correction in between, accepted readings that add up to zero leave the counter
    exactly as it was, across splices too.
-8. A counter that I save and resume carries on as if it had never stopped, and I can't resume one
-   from numbers that no counter could have had.
+8. An undamaged save, with a check or without, resumes as exactly the counter that I saved, and I
+   can't resume one from numbers that no counter could have had.
 9. Marking a splice moves neither the total nor the fraction carried. It forgets every splice at or
    beyond the present position, and is refused if it would leave more than 100.
 10. A reading is refused only if the position, the total or the move would be beyond 2^63 - 1 in
@@ -38,6 +38,10 @@ None.
     a stretch the numerator that it already has changes nothing.
 16. A correction is refused only if there's no such stretch, the numerator is below 1, or the total
     or its move would be beyond 2^63 - 1 in either direction.
+17. Every new save has a check. If any one of its numbers has changed, or the check has, it never
+    resumes. It's refused as damaged, unless its numbers would be refused with no check too.
+18. If a counter's own numbers are all within 2^53, its JSON survives a program that rounds larger
+    ones.
 
 ## Other rules
 - A ratio is kept as it was given, and isn't reduced. Scalers or counters for 3/8 and 6/16 give the
@@ -50,3 +54,7 @@ None.
 - A correction may put a splice more than 2^63 - 1 metres from zero, where no reading can go. The
   splice is kept, and the counter can still be saved and resumed.
 - If a correction names no stretch and its numerator is below 1 too, the refusal names the stretch.
+- A save whose check is null, or has lost its name in the JSON, counts as having no check. One whose
+  check isn't two 64-bit whole numbers doesn't decode.
+- A build from before there were checks reads a new save's JSON and ignores the check, but can't
+  read its bytes.

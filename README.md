@@ -68,7 +68,7 @@ fn main() {
   // Haul back over the splice, which stays where it is.
   Console.print("{cable.read(-12)} m")  // -5 m
   saved = json.encode(cable.save())
-  Console.print(saved)  // {"first_numerator":3,"denominator":8,"position":3,"splices":[{"position":5,"numerator":4}]}
+  Console.print(saved)  // {"first_numerator":3,"denominator":8,"position":3,"splices":[{"position":5,"numerator":4}],"check":{"high":3090428994,"low":291998361}}
 
   var resumed = CableCounter.resume(json.decode<Snapshot>(saved))
   pulses = resumed.pulses_to_go(10)
@@ -90,19 +90,28 @@ fn main() {
 | `pulses_to_go(metres)` | Returns the count from here to the lowest position whose total is at least that. It may be zero or negative, and is refused if no single accepted reading could get there. |
 | `position`, `total`, `remainder`, `first_numerator`, `denominator` | Can be read. The length at `position` is `total + remainder / denominator` metres. |
 | `splices()` | Lends the splices in order, including any that are ahead. Each `Splice` has a `position` and a `numerator`. |
-| `save()` | Returns a `Snapshot`, which you can write as JSON or bytes, by itself or in your own record. |
-| `CableCounter.resume(snapshot)` | Carries on from one. It's refused if no counter could have saved it. |
+| `save()` | Returns a `Snapshot` with a check on its numbers, which you can write as JSON or bytes, by itself or in your own record. |
+| `CableCounter.resume(snapshot)` | Carries on from one. It's refused if no counter could have saved its numbers, and otherwise as `damaged` if it has a check that they don't match. |
 
 A refused call changes nothing, and fails with a `Refusal` that says why.
 
 A correction is judged only by the total at the present position. It may leave some other part of
 the cable more than 2^63 - 1 metres from zero, and then a reading that would end there is refused.
 
-A counter's `Snapshot` is a different type from a scaler's. It has the ratio, the position and the
-splices, and `resume` works the total out again. Its numbers are checked by `resume`, and not as
-they're decoded, except that a list of more than 100 splices doesn't decode. It has no checksum
-either. To store one in some other way, get its splices with `snapshot.splices.items()`, and put
-them back with `Splices.of(items)`.
+A counter's `Snapshot` is a different type from a scaler's. It has the ratio, the position, the
+splices and a `check`, and `resume` works the total out again. Its numbers are tested by `resume`,
+and not as they're decoded, except that a list of more than 100 splices doesn't decode. To store one
+in some other way, get its splices with `snapshot.splices.items()`, and put them back with
+`Splices.of(items)`. Store its `Check` too, which is two numbers, `high` and `low`.
+
+If any one number in a save has changed, to whatever value, or its check has, the save is refused.
+Both halves of a check are below 2^32, so if a counter's own numbers are within 2^53, its JSON
+survives a program that rounds larger ones. The check has limits:
+- **A save with no check isn't protected.** It resumes if some counter could have had its numbers.
+  That covers saves from before there were checks, and a `Snapshot` that you build without one. To
+  protect one, resume it and save it again.
+- **Several changes at once, or a deliberate one, may go unnoticed.** Anyone can remove a check or
+  work out a new one. To change a snapshot's numbers on purpose, set its `check` to `none`.
 
 Bytes that aren't a saved counter at all, or that list over 100 splices, are refused with no reason:
 `bytes.try_decode` just returns none. The same faults in JSON get a reason.
@@ -181,8 +190,13 @@ These hold for every ratio, state and count. The ones about several calls are in
   1, and neither the total nor what's carried moves.
 - The pulses to go lead to the lowest position with enough metres, and reading them is accepted.
   They're refused exactly when no single accepted reading could get there.
-- Resuming what `save` returned gives the same counter. `resume` accepts just the snapshots that a
-  new counter could come to by readings, marks and corrections.
+- Resuming what `save` returned gives the same counter, and so does resuming it without its check.
+  With no check, `resume` accepts just the snapshots that a new counter could come to by readings,
+  marks and corrections.
+- If any one number in what `save` returned has changed, to whatever value, or its check has, it's
+  refused. Numbers that would be refused with no check keep that reason, and otherwise the reason
+  is `damaged`.
+- Both halves of the check that `save` gives are from 0 to 2^32 - 1.
 - A snapshot reads back the same from JSON or bytes, by itself or in a record with a text beside it.
 
 ### Of both
@@ -196,7 +210,8 @@ These hold for every ratio, state and count. The ones about several calls are in
 - Adding up a scaler's results, and storing what's saved, are up to you.
 - The proofs about JSON and bytes cover reading back what was written. They don't say what becomes
   of a save that's cut short or garbled, except that any scaler or counter that you get from one is
-  valid. It may not be the one that you saved.
+  valid. A scaler may not be the one that you saved. Nor may a counter, if its save has no check or
+  the damage changes more than one number.
 - No speed is proved. That the fast path doesn't divide, and that a reading takes no longer for
   there being many splices, show only in the benchmark's times.
 
@@ -204,7 +219,10 @@ These hold for every ratio, state and count. The ones about several calls are in
 
 - The exact JSON and bytes that a scaler is written as, and that a record which lacks one of its
   numbers is refused.
-- The same for a counter's snapshot, and that one with more than 100 splices doesn't decode.
+- The same for a counter's snapshot and its check, that JSON and bytes from before there were checks
+  still decode, and that a snapshot with more than 100 splices doesn't.
+- That a save with any one bit of its JSON or bytes flipped is refused, or resumes as the counter
+  that was saved. That's tried on two cables.
 - The wording of each refusal, and which reason a counter gives. tests/cable_model.tests compares a
   counter's answers and reasons with a model in big integers.
 - That the names above are public. The files in tests/ use them as a caller would.

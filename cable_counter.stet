@@ -10,6 +10,7 @@ pub module
 
 import bytes { Bytes }
 import json { Json }
+import ./checksum { check_of }
 import ./scaler { is_representable }
 import ./splices as splice_list
 import ./stretches {
@@ -22,6 +23,7 @@ must not panic
 
 pub type Splice = splice_list.Splice
 pub type Splices = splice_list.Splices
+pub type Check = checksum.Check
 pub const max_splices = splice_list.max_splices
 
 // The position is in pulses, and the length there is total + remainder / denominator metres.
@@ -57,6 +59,7 @@ pub type Refusal =
   | splice_out_of_reach
   | no_such_stretch
   | correction_too_large
+  | damaged
 
 Refusal is Shown {
   fn text(self) -> Text {
@@ -72,6 +75,7 @@ Refusal is Shown {
       :splice_out_of_reach => "a splice must be within 2^63 - 1 pulses of zero"
       :no_such_stretch => "a stretch's number must be from 0 to the number of splices"
       :correction_too_large => "the correction would move the total by more than 2^63 - 1 metres"
+      :damaged => "the save is damaged, since its numbers don't match its check"
     }
   }
 }
@@ -161,7 +165,7 @@ pub fn CableCounter.correct_stretch(edit self, stretch: Int, numerator: Int) -> 
   claim terminates
 
   if not (0 <= stretch <= @splices().size) { fail :no_such_stretch }
-  var snapshot = @save()
+  var snapshot = @unchecked_snapshot()
   if stretch == 0 {
     snapshot.first_numerator = numerator
   } else {
@@ -177,7 +181,7 @@ pub fn CableCounter.correct_stretch(edit self, stretch: Int, numerator: Int) -> 
     @position,
   )
 
-  // Resuming checks the numerator, and works the total out again.
+  // Resuming tests the numerator, and works the total out again.
   corrected = CableCounter.resume(snapshot)
   moved = narrowed(i128(corrected.total) - @total) else fail :correction_too_large
   self = corrected
@@ -243,18 +247,34 @@ pub fn CableCounter.pulses_to_go(self, metres: Int) -> Int fails Refusal {
 }
 
 // The whole of a counter, since its total and remainder follow from these. Reading one from JSON or
-// bytes doesn't check its numbers, so that `resume` can say what's wrong with them. The field names
+// bytes doesn't test its numbers, so that `resume` can say what's wrong with them. The field names
 // are part of what callers have saved.
-pub data Snapshot { first_numerator: Int, denominator: Int, position: Int, splices: Splices }
+pub data Snapshot {
+  first_numerator: Int,
+  denominator: Int,
+  position: Int,
+  splices: Splices,
+  // Older saves have none, and nor do numbers that a caller puts together.
+  check: Check? = none,
+}
 
 pub Snapshot is Json, Bytes { is_saved = true }
 
 pub fn CableCounter.save(self) -> Snapshot {
   claim result.first_numerator == @first_numerator and result.denominator == @denominator
   claim result.position == @position and result.splices.items() == @splices()
+  claim result.check is some(check) and 0 <= check.high < 1 << 32 and 0 <= check.low < 1 << 32
+  claim not is_damaged(result)
   claim never allocates
   claim terminates
 
+  Snapshot {
+    ..@unchecked_snapshot(),
+    check: check_of(@first_numerator, @denominator, @position, @splices()),
+  }
+}
+
+fn CableCounter.unchecked_snapshot(self) -> Snapshot {
   Snapshot {
     first_numerator: @first_numerator,
     denominator: @denominator,
@@ -264,14 +284,19 @@ pub fn CableCounter.save(self) -> Snapshot {
 }
 
 // Makes a counter that carries on from a snapshot. It fails if no counter could have saved that
-// one.
+// one, or if it has a check that its numbers don't match.
 pub fn CableCounter.resume(snapshot: Snapshot) -> CableCounter fails Refusal {
-  claim succeeds == is_possible(snapshot)
-  claim if succeeds { result.save() == snapshot }
+  claim succeeds == (is_possible(snapshot) and not is_damaged(snapshot))
+  claim (fails :damaged) == (is_possible(snapshot) and is_damaged(snapshot))
+  claim if succeeds {
+    result.unchecked_snapshot() == Snapshot { ..snapshot, check: none }
+  }
+
+  claim if succeeds and snapshot.check is not none { result.save() == snapshot }
   claim never allocates
   claim terminates
 
-  Snapshot { first_numerator, denominator, position, splices } = snapshot
+  Snapshot { first_numerator, denominator, position, splices, check: _ } = snapshot
   if first_numerator <= 0 { fail :numerator_not_positive }
   if denominator <= 0 { fail :denominator_not_positive }
 
@@ -285,15 +310,25 @@ pub fn CableCounter.resume(snapshot: Snapshot) -> CableCounter fails Refusal {
 
   if narrowed(position) is none { fail :position_too_large }
   Walk { stretch, length } = measure(first_numerator, items, position)
+  total = narrowed(length.floor_div(denominator)) else fail :total_too_large
+
+  // This comes last, since the other refusals say more about what's wrong.
+  if is_damaged(snapshot) { fail :damaged }
   CableCounter {
     first_numerator,
     denominator,
     position,
-    total: narrowed(length.floor_div(denominator)) else fail :total_too_large,
+    total,
     remainder: Int(length.floor_mod(denominator)),
     stretch,
     marked: splices,
   }
+}
+
+fn is_damaged(snapshot: Snapshot) -> Bool {
+  Snapshot { first_numerator, denominator, position, splices, check } = snapshot
+  check is some(saved)
+    and saved != check_of(first_numerator, denominator, position, splices.items())
 }
 
 // The part of a counter that a reading changes.
@@ -383,7 +418,7 @@ pub spec fn CableCounter.can_correct(self, stretch: Int, numerator: Int) -> Bool
 }
 
 pub spec fn is_possible(snapshot: Snapshot) -> Bool {
-  Snapshot { first_numerator, denominator, position, splices } = snapshot
+  Snapshot { first_numerator, denominator, position, splices, check: _ } = snapshot
   denominator > 0
     and is_cable(first_numerator, splices.items())
     and is_representable(position)

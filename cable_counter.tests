@@ -312,25 +312,71 @@ test "a counter carries on from JSON and from bytes, with the splice that was ah
   expect cable.read(-16) == -7 and cable.state() == (-1, -1, 5)
 }
 
-const saved_json =
-  `{"first_numerator":3,"denominator":8,"position":15,"splices":[{"position":5,"numerator":4}]}`
+const saved_json = `{"first_numerator":3,"denominator":8,"position":15,"splices":[{"position":5,"numerator":4}],"check":{"high":4256447942,"low":1705819473}}`
 
 // A round trip would survive a change of format, but what callers have already saved wouldn't.
 test "a snapshot's JSON and bytes stay the same" {
   snapshot = spliced_once().save()
   expect json.encode(snapshot) == saved_json and json.decode<Snapshot>(saved_json) == snapshot
 
-  saved_bytes = try codec.from_hex("849b024cad6dd745dd0308a1024e4a45dd04050f")
+  saved_bytes =
+    try codec.from_hex("859b024cad36af6dd745dd030882d02520841b51bdac651bc63db4fda1024e4a45dd04050f")
   expect codec.hex(bytes.encode(snapshot)) == codec.hex(saved_bytes)
   expect bytes.try_decode<Snapshot>(saved_bytes) == snapshot
 }
 
-test "a snapshot that has lost one of its fields is refused" {
-  name = each("first_numerator", "denominator", "position", "splices", "numerator")
+test "a save with no check resumes, and has one when it's saved again" {
+  (cable, old_json, old_hex) = each(
+    (
+      spliced_once(),
+      `{"first_numerator":3,"denominator":8,"position":15,"splices":[{"position":5,"numerator":4}]}`,
+      "849b024cad6dd745dd0308a1024e4a45dd04050f",
+    ),
+    (
+      short_cable(),
+      `{"first_numerator":3,"denominator":8,"position":30,"splices":[{"position":10,"numerator":4},{"position":20,"numerator":6}]}`,
+      "849b024cad6dd745dd0308a2024e4a45dd040a0614181e",
+    ),
+  )
+  snapshot = json.decode<Snapshot>(old_json)
+  expect snapshot == Snapshot { ..cable.save(), check: none }
+  expect bytes.try_decode<Snapshot>(try codec.from_hex(old_hex)) == snapshot
+  resumed = CableCounter.resume(snapshot)
+  expect resumed == cable and resumed.save() == cable.save() and resumed.save().check is not none
+}
+
+test "a corrected counter carries on from JSON and from bytes" {
+  var cable = short_cable()
+  _ = cable.read(-25)
+  expect cable.correct_stretch(1, 7) == 0
+  cable = CableCounter.resume(json.decode<Snapshot>(json.encode(cable.save())))
+  cable = CableCounter.resume(try bytes.try_decode<Snapshot>(bytes.encode(cable.save())))
+  expect cable.read(25) == 19 and cable.state() == (30, 20, 0)
+}
+
+// Rewrites each number in some JSON as a program that holds it in a 64-bit float would.
+fn rounded(saved: Str) -> Text {
+  var text = ""
+  for run in saved.bytes.chunks_by(byte => byte.is_digit()) {
+    text.add(if run.to_float() is some(number) { number.to_fixed(0) } else { run.utf8_lossy() })
+  }
+
+  text
+}
+
+expect rounded("[-9007199254740993,12]") == "[-9007199254740992,12]"
+
+test "a save survives a program that rounds numbers beyond 2^53" {
+  cable = each(short_cable(), crossing(), full_of_splices(), CableCounter.new(1 << 53, 1 << 53))
+  expect CableCounter.resume(json.decode<Snapshot>(rounded(json.encode(cable.save())))) == cable
+}
+
+test "a snapshot that has lost one of its numbers is refused" {
+  name = each("first_numerator", "denominator", "position", "splices", "numerator", "high", "low")
   expect json.try_decode<Snapshot>(saved_json.replace("\"{name}\"", `"other"`)) is none
 }
 
-// This has a Snapshot's format, and can hold any number of splices.
+// This has the format of a Snapshot with no check, and can hold any number of splices.
 data Unlimited is json.Json, bytes.Bytes {
   first_numerator: Int = 3,
   denominator: Int = 8,
@@ -341,7 +387,8 @@ data Unlimited is json.Json, bytes.Bytes {
 test "a snapshot holds 100 splices, and no more" {
   var written = Unlimited { splices: copy full_of_splices().splices() }
   expect CableCounter.resume(json.decode<Snapshot>(json.encode(written))) == full_of_splices()
-  expect bytes.try_decode<Snapshot>(bytes.encode(written)) == full_of_splices().save()
+  expect bytes.try_decode<Snapshot>(bytes.encode(written))
+    == Snapshot { ..full_of_splices().save(), check: none }
 
   written.splices.push(Splice { position: 101, numerator: 4 })
   var message = "accepted"
@@ -355,7 +402,15 @@ fn refusal_to_resume(first: Int, denominator: Int, position: Int, pairs: [(Int, 
   splices = Splices.of(pairs.map(pair => Splice { position: pair.0, numerator: pair.1 }))
     else panic("there are too many")
   snapshot = Snapshot { first_numerator: first, denominator, position, splices }
-  _ = CableCounter.resume(snapshot) catch e { return e }
+
+  // A wrong check refuses any numbers, but isn't the reason if there's another.
+  mismatched = Snapshot { ..snapshot, check: crossing().save().check }
+  _ = CableCounter.resume(snapshot) catch e {
+    expect CableCounter.resume(mismatched) fails reason and reason == e
+    return e
+  }
+
+  expect CableCounter.resume(mismatched) fails :damaged
   none
 }
 
@@ -397,6 +452,24 @@ test "damage that's ahead is refused, though it wouldn't move the total" {
   expect outcome_of(json.encode(cable.save()).replace(right, wrong)).contains("damaged")
 }
 
+test "a save whose check has changed is refused as damaged" {
+  saved = json.encode(crossing().save())
+  Check { high, low } = try crossing().save().check
+  half = each(high, low)
+  wrong = each(half + 1, half + (1 << 32), -half, 0, largest, smallest)
+  expect outcome_of(saved.replace("{half}", "{wrong}")).contains("damaged")
+}
+
+// None of these is promised, but a plain sum of the numbers would miss the first two.
+test "a save is refused if numbers have changed places, or a splice is lost" {
+  (right, wrong) = each(
+    (`3,"denominator":8`, `8,"denominator":3`),
+    (`4},{"position":20,"numerator":6`, `6},{"position":20,"numerator":4`),
+    (`,{"position":20,"numerator":6}`, ""),
+  )
+  expect outcome_of(json.encode(short_cable().save()).replace(right, wrong)).contains("damaged")
+}
+
 fn with_each_bit_flipped(saved: [u8]) -> List<List<u8>> {
   List.filled_by(saved.size * 8, bit => {
     var flipped = copy saved
@@ -432,4 +505,5 @@ test wording {
   :splice_out_of_reach      => "a splice must be within 2^63 - 1 pulses of zero"
   :no_such_stretch          => "a stretch's number must be from 0 to the number of splices"
   :correction_too_large     => "the correction would move the total by more than 2^63 - 1 metres"
+  :damaged                  => "the save is damaged, since its numbers don't match its check"
 }

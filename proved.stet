@@ -3,7 +3,8 @@
 // A claim says nothing about a call that panics, so the laws that do arithmetic also rule that out.
 import bytes { Bytes }
 import json { Json }
-import ./cable_counter { CableCounter, Snapshot, Splice, Splices }
+import ./cable_counter { CableCounter, Check, Snapshot, Splice, Splices }
+import ./checksum { head_change_shows, splice_change_shows }
 import ./remainders { count_that_leaves, every_step_is_reached }
 import ./scaler { Scaler, is_representable }
 import ./stretches {
@@ -278,6 +279,14 @@ pub fn resume_undoes_a_counters_save(cable: CableCounter) -> Bool {
   resumed == cable
 }
 
+// The same goes for a save from before there were checks.
+pub fn a_save_with_no_check_resumes(cable: CableCounter) -> Bool {
+  claim succeeds and result
+
+  resumed = CableCounter.resume(Snapshot { ..cable.save(), check: none })
+  resumed == cable
+}
+
 // Each of the numbers that a counter saves. A splice is named by its index.
 pub type SavedNumber =
   | first_numerator
@@ -301,8 +310,48 @@ pub fn a_changed_number_is_refused(cable: CableCounter, number: SavedNumber, val
 
   snapshot.splices = Splices.of(splices) else return false
   if snapshot == cable.save() { return true }
+  proof {
+    if number is :splice_position(i) | :splice_numerator(i) {
+      splice_change_shows(
+        cable.first_numerator,
+        cable.denominator,
+        cable.position,
+        cable.splices(),
+        i,
+        splices[i],
+      )
+    } else {
+      head_change_shows(
+        cable.first_numerator, cable.denominator, cable.position, snapshot.first_numerator,
+        snapshot.denominator, snapshot.position, splices,
+      )
+    }
+  }
+
   _ = CableCounter.resume(snapshot) catch _ { return true }
   false
+}
+
+// If only the check has changed, to whatever value, the save is refused as damaged.
+pub fn a_changed_check_is_refused(cable: CableCounter, check: Check) -> Bool {
+  claim result
+
+  snapshot = Snapshot { ..cable.save(), check }
+  if snapshot == cable.save() { return true }
+  _ = CableCounter.resume(snapshot) catch e { return e is :damaged }
+  false
+}
+
+// Numbers that are refused with no check are refused for the same reason with any check.
+pub fn a_check_changes_no_other_reason(snapshot: Snapshot) -> Bool {
+  claim result
+
+  _ = CableCounter.resume(Snapshot { ..snapshot, check: none }) catch reason {
+    _ = CableCounter.resume(snapshot) catch e { return e == reason }
+    return false
+  }
+
+  true
 }
 
 pub data Logbook is Json, Bytes { ship: Text, cable: Snapshot }

@@ -15,7 +15,7 @@ test "a short trip out and back past the start has no drift" {
     Back   -861,699  -1,083    0 m             -74 m
 
     Saved after 144,000 readings:
-    \{"first_numerator":12723450,"denominator":10000000000,"position":-861699,"splices":[\{"position":0,"numerator":12619778\}]\}
+    \{"first_numerator":12723450,"denominator":10000000000,"position":-861699,"splices":[\{"position":0,"numerator":12619778\}],"check":\{"high":2986797625,"low":1578001621\}\}
     \{"metres":-1083,"scaler":\{"numerator":12566371,"denominator":10000000000,"remainder":1570675671\}\}
     """
 }

@@ -1,6 +1,6 @@
 // This sees only what a caller would, as caller.tests does for the scaler.
 import bytes { Bytes }
-import cable_counter { CableCounter, Snapshot, Splice, Splices, max_splices }
+import cable_counter { CableCounter, Check, Snapshot, Splice, Splices, max_splices }
 import json { Json }
 
 fn spliced_at_five() -> CableCounter {
@@ -16,7 +16,7 @@ test "a caller can read a counter's ratio and the limit" {
 }
 
 test "a caller can store a snapshot's numbers in its own way, and resume from them" {
-  Snapshot { first_numerator, denominator, position, splices } = spliced_at_five().save()
+  Snapshot { first_numerator, denominator, position, splices, check } = spliced_at_five().save()
   expect splices.items() == [Splice { position: 5, numerator: 4 }]
   rebuilt = Snapshot {
     first_numerator,
@@ -26,6 +26,12 @@ test "a caller can store a snapshot's numbers in its own way, and resume from th
   }
 
   expect CableCounter.resume(rebuilt) == spliced_at_five()
+
+  // Storing the check too keeps the numbers protected.
+  Check { high, low } = try check
+  protected = Snapshot { ..rebuilt, check: Check { high, low } }
+  expect CableCounter.resume(protected) == spliced_at_five()
+  expect CableCounter.resume(Snapshot { ..protected, position: 6 }) fails :damaged
 }
 
 data Logbook is Json, Bytes { ship: Text, cable: Snapshot }
@@ -38,4 +44,22 @@ test "a caller can write a snapshot by itself, or inside a record" {
   logbook = Logbook { ship: "Agamemnon", cable: snapshot }
   expect json.decode<Logbook>(json.encode(logbook)) == logbook
   expect bytes.try_decode<Logbook>(bytes.encode(logbook)) == logbook
+}
+
+test "a damaged save is refused inside a caller's record" {
+  var cable = CableCounter.new(12_723_450, 10_000_000_000)
+  _ = cable.read(100_000_000)
+  cable.mark_splice(12_619_778)
+  _ = cable.read(4_000_000_000)
+  cable.mark_splice(12_723_450)
+  _ = cable.read(80_000_000)
+
+  low = (try cable.save().check).low
+  (right, wrong) = each(("12619778", "12719778"), ("{low}", "{low + 1}"))
+  saved = json.encode(Logbook { ship: "Agamemnon", cable: cable.save() })
+  logbook = json.decode<Logbook>(saved.replace(right, wrong))
+  expect CableCounter.resume(logbook.cable) fails :damaged
+  expect CableCounter.resume(
+    (try bytes.try_decode<Logbook>(bytes.encode(logbook))).cable
+  ) fails :damaged
 }

@@ -1,0 +1,100 @@
+// The check that a counter's save carries, which changes whenever any one of its numbers does.
+// Callers have saved these checks, so the way that they're worked out can never change.
+import splitmix
+import ./splices { Splice }
+
+must not panic
+
+// Mixing leaves 0 as it is, so each chain of numbers starts from something else.
+const start = splitmix.increment
+
+// It takes 64 bits to tell all of a number's values apart. They're kept as two halves, so that a
+// program which rounds JSON's numbers beyond 2^53 leaves them alone. Each half is an Int and not a
+// u32, so that a damaged one still decodes, and is then refused as damaged.
+pub data Check { high: Int, low: Int }
+
+pub fn check_of(first_numerator: Int, denominator: Int, position: Int, splices: [Splice]) -> Check {
+  // A sum ignores the splices' order, but only one order can be resumed.
+  head = mixed(mixed(mixed(start, first_numerator), denominator), position)
+  sum = u64.wrap(splices.sum(splice => share_of(splice)) + head)
+  Check { high: Int(sum >> 32), low: Int(sum & 0xffff_ffff) }
+}
+
+fn share_of(splice: Splice) -> i128 { mixed(mixed(start, splice.position), splice.numerator) }
+
+fn mixed(state: u64, number: Int) -> u64 {
+  claim unmixed(result) == state ^ u64.wrap(number)
+
+  proof mix_can_be_undone(state ^ u64.wrap(number))
+  splitmix.mix(state ^ u64.wrap(number))
+}
+
+// The rest of this file is only for the proofs.
+
+// The check changes with any one of the three numbers that come before the splices.
+pub proof fn head_change_shows(a: Int, b: Int, c: Int, x: Int, y: Int, z: Int, splices: [Splice]) {
+  require Int(a != x) + Int(b != y) + Int(c != z) == 1
+  claim check_of(a, b, c, splices) != check_of(x, y, z, splices)
+
+  mixed_differs(start, a, start, x)
+  mixed_differs(mixed(start, a), b, mixed(start, x), y)
+  mixed_differs(mixed(mixed(start, a), b), c, mixed(mixed(start, x), y), z)
+}
+
+// It also changes with either number of any one splice.
+pub proof fn splice_change_shows(a: Int, b: Int, c: Int, splices: [Splice], i: Int, new: Splice) {
+  require 0 <= i < splices.size
+  require Int(new.position != splices[i].position) + Int(new.numerator != splices[i].numerator) == 1
+  claim check_of(a, b, c, splices) != check_of(a, b, c, splices.with_item_at(i, new))
+
+  Splice { position, numerator } = splices[i]
+  mixed_differs(start, position, start, new.position)
+  mixed_differs(mixed(start, position), numerator, mixed(start, new.position), new.numerator)
+  prove share_of(splices[i]) != share_of(new)
+}
+
+proof fn mixed_differs(a: u64, x: Int, b: u64, y: Int) {
+  claim if Int(a != b) + Int(x != y) == 1 { mixed(a, x) != mixed(b, y) }
+}
+
+// splitmix.mix takes five steps, and this undoes them from last to first. So it can't give two
+// numbers the same result.
+spec fn unmixed(n: u64) -> u64 {
+  opaque
+  unshifted(unshifted(unshifted(n, 31) *% 0x3196_42b2_d24d_8ec3, 27) *% 0x96de_1b17_3f11_9089, 30)
+}
+
+// This undoes n ^ (n >> count), for a count of at least a third of the word.
+spec fn unshifted(n: u64, count: Int) -> u64 {
+  require 22 <= count < 32
+
+  n ^ (n >> count) ^ (n >> (2 * count))
+}
+
+proof fn mix_can_be_undone(a: u64) {
+  require 0 <= a < 1 << 64
+  claim unmixed(splitmix.mix(a)) == a
+
+  b = a ^ (a >> 30)
+  c = b *% 0xbf58_476d_1ce4_e5b9
+  d = c ^ (c >> 27)
+  e = d *% 0x94d0_49bb_1331_11eb
+  prove unshifted(e ^ (e >> 31), 31) == e by bits
+  product_can_be_undone(d, 0x94d0_49bb_1331_11eb, 0x3196_42b2_d24d_8ec3)
+  prove unshifted(d, 27) == c by bits
+  product_can_be_undone(b, 0xbf58_476d_1ce4_e5b9, 0x96de_1b17_3f11_9089)
+  prove unshifted(b, 30) == a by bits
+  unfold unmixed(splitmix.mix(a))
+}
+
+proof fn product_can_be_undone(n: u64, factor: u64, inverse: u64) {
+  require 0 <= n < 1 << 64, 0 <= factor < 1 << 64, 0 <= inverse < 1 << 64
+  require factor * inverse % (1 << 64) == 1
+  claim (n *% factor) *% inverse == n
+
+  dropped = n * factor / (1 << 64)
+  wraps = factor * inverse / (1 << 64)
+  prove n *% factor == n * factor - dropped * (1 << 64)
+  prove factor * inverse == wraps * (1 << 64) + 1
+  prove (n *% factor) * inverse == n + (n * wraps - dropped * inverse) * (1 << 64)
+}
