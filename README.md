@@ -231,4 +231,6 @@ These hold for every ratio, state and count. The ones about several calls are in
 - That a scaler is five words, and holds no other memory. test/size.stet measures one.
 - The examples above. test/readme.sh runs them in a new project, and compares what they print with
   their comments.
+- That a program which says `must not panic` can be released, whichever of these calls it makes.
+  test/no_panic.sh releases one that makes them all.
 - The demo. test/voyage.sh sails the whole voyage, and checks its totals by separate arithmetic.

@@ -212,7 +212,13 @@ pub fn CableCounter.read(edit self, count: Int) -> Int fails Refusal {
 
   place = @place_at(i128(@position) + count)
   moved = @metres_to(place)
-  @go_to(place)
+
+  // A helper for these would need a `proved require` to keep the type's claims, and then no caller
+  // that says `must not panic` could be released (test/no_panic.sh).
+  @position = place.position
+  @total = place.total
+  @remainder = place.remainder
+  @stretch = place.stretch
   moved
 }
 
@@ -357,15 +363,6 @@ fn CableCounter.place_at(self, wide_position: i128) -> Place fails Refusal {
 
 fn CableCounter.metres_to(self, place: Place) -> Int fails Refusal {
   narrowed(i128(place.total) - @total) else fail :move_too_large
-}
-
-fn CableCounter.go_to(edit self, place: Place) {
-  proved require @has_place(place)
-
-  @position = place.position
-  @total = place.total
-  @remainder = place.remainder
-  @stretch = place.stretch
 }
 
 // The smallest Int is left out, as it is from a scaler's results, because it has no opposite.
