@@ -233,4 +233,6 @@ These hold for every ratio, state and count. The ones about several calls are in
   their comments.
 - That a program which says `must not panic` can be released, whichever of these calls it makes.
   test/no_panic.sh releases one that makes them all.
+- That programs which trust the published package can assume its claims. slow/publish.sh publishes
+  it, and is run by hand, since it takes over a minute.
 - The demo. test/voyage.sh sails the whole voyage, and checks its totals by separate arithmetic.

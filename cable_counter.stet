@@ -274,10 +274,9 @@ pub fn CableCounter.save(self) -> Snapshot {
   claim never allocates
   claim terminates
 
-  Snapshot {
-    ..@unchecked_snapshot(),
-    check: check_of(@first_numerator, @denominator, @position, @splices()),
-  }
+  var snapshot = @unchecked_snapshot()
+  snapshot.check = check_of(snapshot)
+  snapshot
 }
 
 fn CableCounter.unchecked_snapshot(self) -> Snapshot {
@@ -332,9 +331,7 @@ pub fn CableCounter.resume(snapshot: Snapshot) -> CableCounter fails Refusal {
 }
 
 fn is_damaged(snapshot: Snapshot) -> Bool {
-  Snapshot { first_numerator, denominator, position, splices, check } = snapshot
-  check is some(saved)
-    and saved != check_of(first_numerator, denominator, position, splices.items())
+  snapshot.check is some(check) and check != check_of(snapshot)
 }
 
 // The part of a counter that a reading changes.

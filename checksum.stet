@@ -1,6 +1,7 @@
 // The check that a counter's save carries, which changes whenever any one of its numbers does.
 // Callers have saved these checks, so the way that they're worked out can never change.
 import splitmix
+import ./cable_counter { Snapshot }
 import ./splices { Splice }
 
 must not panic
@@ -13,48 +14,66 @@ const start = splitmix.increment
 // u32, so that a damaged one still decodes, and is then refused as damaged.
 pub data Check { high: Int, low: Int }
 
-pub fn check_of(first_numerator: Int, denominator: Int, position: Int, splices: [Splice]) -> Check {
-  // A sum ignores the splices' order, but only one order can be resumed.
+// The check that goes with a snapshot's numbers, whatever check it has.
+pub fn check_of(snapshot: Snapshot) -> Check {
+  Snapshot { first_numerator, denominator, position, splices, check: _ } = snapshot
   head = mixed(mixed(mixed(start, first_numerator), denominator), position)
-  sum = u64.wrap(splices.sum(splice => share_of(splice)) + head)
+
+  // A sum ignores the splices' order, but only one order can be resumed.
+  sum = u64.wrap(splices.items().sum(splice => share_of(splice)) + head)
   Check { high: Int(sum >> 32), low: Int(sum & 0xffff_ffff) }
 }
 
 fn share_of(splice: Splice) -> i128 { mixed(mixed(start, splice.position), splice.numerator) }
 
-fn mixed(state: u64, number: Int) -> u64 {
-  claim unmixed(result) == state ^ u64.wrap(number)
-
-  proof mix_can_be_undone(state ^ u64.wrap(number))
-  splitmix.mix(state ^ u64.wrap(number))
-}
+fn mixed(state: u64, number: Int) -> u64 { splitmix.mix(state ^ u64.wrap(number)) }
 
 // The rest of this file is only for the proofs.
 
 // The check changes with any one of the three numbers that come before the splices.
-pub proof fn head_change_shows(a: Int, b: Int, c: Int, x: Int, y: Int, z: Int, splices: [Splice]) {
-  require Int(a != x) + Int(b != y) + Int(c != z) == 1
-  claim check_of(a, b, c, splices) != check_of(x, y, z, splices)
+pub proof fn head_change_shows(a: Snapshot, b: Snapshot) {
+  require a.splices.items() == b.splices.items()
+  require Int(a.first_numerator != b.first_numerator)
+      + Int(a.denominator != b.denominator)
+      + Int(a.position != b.position)
+    == 1
+  claim check_of(a) != check_of(b)
 
-  mixed_differs(start, a, start, x)
-  mixed_differs(mixed(start, a), b, mixed(start, x), y)
-  mixed_differs(mixed(mixed(start, a), b), c, mixed(mixed(start, x), y), z)
+  (first_a, first_b) = (mixed(start, a.first_numerator), mixed(start, b.first_numerator))
+  mixed_differs(start, a.first_numerator, start, b.first_numerator)
+  mixed_differs(first_a, a.denominator, first_b, b.denominator)
+  mixed_differs(
+    mixed(first_a, a.denominator),
+    a.position,
+    mixed(first_b, b.denominator),
+    b.position,
+  )
 }
 
 // It also changes with either number of any one splice.
-pub proof fn splice_change_shows(a: Int, b: Int, c: Int, splices: [Splice], i: Int, new: Splice) {
-  require 0 <= i < splices.size
-  require Int(new.position != splices[i].position) + Int(new.numerator != splices[i].numerator) == 1
-  claim check_of(a, b, c, splices) != check_of(a, b, c, splices.with_item_at(i, new))
+pub proof fn splice_change_shows(a: Snapshot, b: Snapshot, i: Int, was: Splice, now: Splice) {
+  require a.first_numerator == b.first_numerator and a.denominator == b.denominator
+  require a.position == b.position and a.splices.items().get(i) == was
+  require b.splices.items() == a.splices.items().with_item_at(i, now)
+  require Int(was.position != now.position) + Int(was.numerator != now.numerator) == 1
+  claim check_of(a) != check_of(b)
 
-  Splice { position, numerator } = splices[i]
-  mixed_differs(start, position, start, new.position)
-  mixed_differs(mixed(start, position), numerator, mixed(start, new.position), new.numerator)
-  prove share_of(splices[i]) != share_of(new)
+  mixed_differs(start, was.position, start, now.position)
+  mixed_differs(
+    mixed(start, was.position),
+    was.numerator,
+    mixed(start, now.position),
+    now.numerator,
+  )
+  prove share_of(was) != share_of(now)
 }
 
 proof fn mixed_differs(a: u64, x: Int, b: u64, y: Int) {
+  require -(1 << 63) <= x < 1 << 63, -(1 << 63) <= y < 1 << 63
   claim if Int(a != b) + Int(x != y) == 1 { mixed(a, x) != mixed(b, y) }
+
+  mix_can_be_undone(a ^ u64.wrap(x))
+  mix_can_be_undone(b ^ u64.wrap(y))
 }
 
 // splitmix.mix takes five steps, and this undoes them from last to first. So it can't give two

@@ -64,7 +64,7 @@ pub spec fn is_short(count: Int, numerator: Int, denominator: Int) -> Bool {
 
 // A short count has an estimate, which leaves over between none and one whole denominator.
 pub proof fn short_estimate_hits(ratio: FixedRatio, numerator: Int, denominator: Int, count: Int) {
-  require ratio.stands_for(numerator, denominator)
+  require ratio.stands_for(numerator, denominator), -(1 << 63) <= count < 1 << 63
   claim if is_short(count, numerator, denominator) {
     ratio.times(count) is some(units)
       and 0 <= count * numerator - units * denominator <= denominator
