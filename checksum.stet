@@ -102,18 +102,13 @@ proof fn mix_can_be_undone(a: u64) {
   product_can_be_undone(d, 0x94d0_49bb_1331_11eb, 0x3196_42b2_d24d_8ec3)
   prove unshifted(d, 27) == c by bits
   product_can_be_undone(b, 0xbf58_476d_1ce4_e5b9, 0x96de_1b17_3f11_9089)
+
+  // That's back to the start, with each of the five steps undone.
   prove unshifted(b, 30) == a by bits
-  unfold unmixed(splitmix.mix(a))
 }
 
 proof fn product_can_be_undone(n: u64, factor: u64, inverse: u64) {
   require 0 <= n < 1 << 64, 0 <= factor < 1 << 64, 0 <= inverse < 1 << 64
   require factor * inverse % (1 << 64) == 1
   claim (n *% factor) *% inverse == n
-
-  dropped = n * factor / (1 << 64)
-  wraps = factor * inverse / (1 << 64)
-  prove n *% factor == n * factor - dropped * (1 << 64)
-  prove factor * inverse == wraps * (1 << 64) + 1
-  prove (n *% factor) * inverse == n + (n * wraps - dropped * inverse) * (1 << 64)
 }
