@@ -97,6 +97,7 @@ A refused call changes nothing, and fails with a `Refusal` that says why.
 
 A correction is judged only by the total at the present position. It may leave some other part of
 the cable more than 2^63 - 1 metres from zero, and then a reading that would end there is refused.
+A splice out there is kept, and the counter can still be saved and resumed.
 
 A counter's `Snapshot` is a different type from a scaler's. It has the ratio, the position, the
 splices and a `check`, and `resume` works the total out again. Its numbers are tested by `resume`,
