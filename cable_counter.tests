@@ -1,6 +1,10 @@
 import bytes
 import codec
 import json
+import ./tests/cable_helpers {
+  crossing, full_of_splices, lay_crossing, restarted_through_bytes, restarted_through_json,
+  resumed_from_json, short_cable, spliced_once,
+}
 
 const largest = Int.max_value()
 const smallest = Int.min_value()
@@ -10,49 +14,6 @@ fn CableCounter.state(self) -> (Int, Int, Int) { (@position, @total, @remainder)
 
 fn CableCounter.splice_pairs(self) -> List<(Int, Int)> {
   @splices().map(splice => (splice.position, splice.numerator))
-}
-
-// This is at position 15, and has gone from 3/8 to 4/8 at position 5.
-fn spliced_once() -> CableCounter {
-  var cable = CableCounter.new(3, 8)
-  _ = cable.read(5)
-  cable.mark_splice(4)
-  _ = cable.read(10)
-  cable
-}
-
-// This is at position 30, and has gone from 3/8 to 4/8 at position 10, and to 6/8 at 20.
-fn short_cable() -> CableCounter {
-  var cable = CableCounter.new(3, 8)
-  for numerator in [4, 6] {
-    _ = cable.read(10)
-    cable.mark_splice(numerator)
-  }
-
-  _ = cable.read(10)
-  cable
-}
-
-// This has armoured cable at both ends, and its total is 5,276,933.
-fn crossing() -> CableCounter {
-  var cable = CableCounter.new(12_723_450, 10_000_000_000)
-  _ = cable.read(100_000_000)
-  cable.mark_splice(12_619_778)
-  _ = cable.read(4_000_000_000)
-  cable.mark_splice(12_723_450)
-  _ = cable.read(80_000_000)
-  cable
-}
-
-// This has a splice at each position from 1 to 100, and is at the last of them.
-fn full_of_splices() -> CableCounter {
-  var cable = CableCounter.new(3, 8)
-  for _ in 0..100 {
-    _ = cable.read(1)
-    cable.mark_splice(4)
-  }
-
-  cable
 }
 
 test "a splice keeps the fraction carried, even one that its own ratio couldn't leave" {
@@ -102,14 +63,11 @@ test "a splice below zero changes the length at zero" {
 }
 
 test "a crossing has armoured cable at both ends" {
-  var cable = CableCounter.new(12_723_450, 10_000_000_000)
-  expect cable.read(100_000_000) == 127_234
-  cable.mark_splice(12_619_778)
-  _ = cable.read(4_000_000_000)
-  expect cable.total == 5_175_145
-  cable.mark_splice(12_723_450)
-  _ = cable.read(80_000_000)
-  expect cable.total == 5_276_933
+  laid = lay_crossing()
+  expect laid.moves == [127_234, 5_047_911, 101_788]
+  expect laid.totals == [127_234, 5_175_145, 5_276_933]
+
+  var cable = copy laid.cable
   expect cable.read(-100_000_000) == -127_027
   expect cable.total == 5_149_906 and cable.remainder == 1_440_000_000
   expect cable.pulses_to_go(5_200_000) == 39_534_246
@@ -285,18 +243,13 @@ test "a correction may put a splice too many metres away to be read to" {
   expect cable.read(15) fails :total_too_large
   expect cable.pulses_to_go(10) == 6 and cable.pulses_to_go(largest) fails :total_too_large
 
-  cable = CableCounter.resume(json.decode<Snapshot>(json.encode(cable.save())))
+  cable = restarted_through_json(cable)
   expect cable.splice_pairs() == [(10, largest), (20, 6)]
   expect cable.correct_stretch(1, 4) == 0 and cable == before
 }
 
 test "a crossing is corrected after two digits were swapped" {
-  var cable = CableCounter.new(12_723_450, 10_000_000_000)
-  _ = cable.read(100_000_000)
-  cable.mark_splice(12_691_778)
-  _ = cable.read(4_000_000_000)
-  cable.mark_splice(12_723_450)
-  _ = cable.read(80_000_000)
+  var cable = lay_crossing(thin_numerator: 12_691_778).cable
   expect cable.total == 5_305_733
   expect cable.correct_stretch(1, 12_619_778) == -28_800
   expect cable.total == 5_276_933 and cable.remainder == 3_000_000_000
@@ -305,8 +258,7 @@ test "a crossing is corrected after two digits were swapped" {
 test "a counter carries on from JSON and from bytes, with the splice that was ahead" {
   var cable = spliced_once()
   _ = cable.read(-12)
-  cable = CableCounter.resume(json.decode<Snapshot>(json.encode(cable.save())))
-  cable = CableCounter.resume(try bytes.try_decode<Snapshot>(bytes.encode(cable.save())))
+  cable = restarted_through_bytes(restarted_through_json(cable))
   expect cable.state() == (3, 1, 1)
   expect cable.read(12) == 5 and cable == spliced_once()
   expect cable.read(-16) == -7 and cable.state() == (-1, -1, 5)
@@ -349,8 +301,7 @@ test "a corrected counter carries on from JSON and from bytes" {
   var cable = short_cable()
   _ = cable.read(-25)
   expect cable.correct_stretch(1, 7) == 0
-  cable = CableCounter.resume(json.decode<Snapshot>(json.encode(cable.save())))
-  cable = CableCounter.resume(try bytes.try_decode<Snapshot>(bytes.encode(cable.save())))
+  cable = restarted_through_bytes(restarted_through_json(cable))
   expect cable.read(25) == 19 and cable.state() == (30, 20, 0)
 }
 
@@ -368,7 +319,7 @@ expect rounded("[-9007199254740993,12]") == "[-9007199254740992,12]"
 
 test "a save survives a program that rounds numbers beyond 2^53" {
   cable = each(short_cable(), crossing(), full_of_splices(), CableCounter.new(1 << 53, 1 << 53))
-  expect CableCounter.resume(json.decode<Snapshot>(rounded(json.encode(cable.save())))) == cable
+  expect resumed_from_json(rounded(json.encode(cable.save()))) == cable
 }
 
 test "a snapshot that has lost one of its numbers is refused" {
@@ -386,7 +337,7 @@ data Unlimited is json.Json, bytes.Bytes {
 
 test "a snapshot holds 100 splices, and no more" {
   var written = Unlimited { splices: copy full_of_splices().splices() }
-  expect CableCounter.resume(json.decode<Snapshot>(json.encode(written))) == full_of_splices()
+  expect resumed_from_json(json.encode(written)) == full_of_splices()
   expect bytes.try_decode<Snapshot>(bytes.encode(written))
     == Snapshot { ..full_of_splices().save(), check: none }
 
@@ -434,7 +385,7 @@ test refusal_to_resume {
 
 // Returns why some JSON doesn't resume, or else the total that it resumes at.
 fn outcome_of(saved: Str) -> Text {
-  cable = CableCounter.resume(json.decode<Snapshot>(saved)) catch e { return "{e}" }
+  cable = resumed_from_json(saved) catch e { return "{e}" }
   "{cable.total} m"
 }
 

@@ -1,7 +1,8 @@
-// This sees only what a caller would, as caller.tests does for the scaler.
+// This sees only what a caller would, as scaler_caller.tests does for the scaler.
 import bytes { Bytes }
 import cable_counter { CableCounter, Check, Snapshot, Splice, Splices, max_splices }
 import json { Json }
+import ./cable_helpers { crossing }
 
 fn spliced_at_five() -> CableCounter {
   var cable = CableCounter.new(3, 8)
@@ -47,13 +48,7 @@ test "a caller can write a snapshot by itself, or inside a record" {
 }
 
 test "a damaged save is refused inside a caller's record" {
-  var cable = CableCounter.new(12_723_450, 10_000_000_000)
-  _ = cable.read(100_000_000)
-  cable.mark_splice(12_619_778)
-  _ = cable.read(4_000_000_000)
-  cable.mark_splice(12_723_450)
-  _ = cable.read(80_000_000)
-
+  cable = crossing()
   low = (try cable.save().check).low
   (right, wrong) = each(("12619778", "12719778"), ("{low}", "{low + 1}"))
   saved = json.encode(Logbook { ship: "Agamemnon", cable: cable.save() })
