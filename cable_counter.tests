@@ -1,9 +1,7 @@
-import bytes
-import codec
-import json
+// Tests of counting. Each topic about saves has a file of its own in tests/.
 import ./tests/cable_helpers {
-  crossing, full_of_splices, lay_crossing, restarted_through_bytes, restarted_through_json,
-  resumed_from_json, short_cable, spliced_once,
+  full_of_splices, lay_crossing, restarted_through_bytes, restarted_through_json, short_cable,
+  spliced_once,
 }
 
 const largest = Int.max_value()
@@ -264,182 +262,12 @@ test "a counter carries on from JSON and from bytes, with the splice that was ah
   expect cable.read(-16) == -7 and cable.state() == (-1, -1, 5)
 }
 
-const saved_json = `{"first_numerator":3,"denominator":8,"position":15,"splices":[{"position":5,"numerator":4}],"check":{"high":4256447942,"low":1705819473}}`
-
-// A round trip would survive a change of format, but what callers have already saved wouldn't.
-test "a snapshot's JSON and bytes stay the same" {
-  snapshot = spliced_once().save()
-  expect json.encode(snapshot) == saved_json and json.decode<Snapshot>(saved_json) == snapshot
-
-  saved_bytes =
-    try codec.from_hex("859b024cad36af6dd745dd030882d02520841b51bdac651bc63db4fda1024e4a45dd04050f")
-  expect codec.hex(bytes.encode(snapshot)) == codec.hex(saved_bytes)
-  expect bytes.try_decode<Snapshot>(saved_bytes) == snapshot
-}
-
-test "a save with no check resumes, and has one when it's saved again" {
-  (cable, old_json, old_hex) = each(
-    (
-      spliced_once(),
-      `{"first_numerator":3,"denominator":8,"position":15,"splices":[{"position":5,"numerator":4}]}`,
-      "849b024cad6dd745dd0308a1024e4a45dd04050f",
-    ),
-    (
-      short_cable(),
-      `{"first_numerator":3,"denominator":8,"position":30,"splices":[{"position":10,"numerator":4},{"position":20,"numerator":6}]}`,
-      "849b024cad6dd745dd0308a2024e4a45dd040a0614181e",
-    ),
-  )
-  snapshot = json.decode<Snapshot>(old_json)
-  expect snapshot == Snapshot { ..cable.save(), check: none }
-  expect bytes.try_decode<Snapshot>(try codec.from_hex(old_hex)) == snapshot
-  resumed = CableCounter.resume(snapshot)
-  expect resumed == cable and resumed.save() == cable.save() and resumed.save().check is not none
-}
-
 test "a corrected counter carries on from JSON and from bytes" {
   var cable = short_cable()
   _ = cable.read(-25)
   expect cable.correct_stretch(1, 7) == 0
   cable = restarted_through_bytes(restarted_through_json(cable))
   expect cable.read(25) == 19 and cable.state() == (30, 20, 0)
-}
-
-// Rewrites each number in some JSON as a program that holds it in a 64-bit float would.
-fn rounded(saved: Str) -> Text {
-  var text = ""
-  for run in saved.bytes.chunks_by(byte => byte.is_digit()) {
-    text.add(if run.to_float() is some(number) { number.to_fixed(0) } else { run.utf8_lossy() })
-  }
-
-  text
-}
-
-expect rounded("[-9007199254740993,12]") == "[-9007199254740992,12]"
-
-test "a save survives a program that rounds numbers beyond 2^53" {
-  cable = each(short_cable(), crossing(), full_of_splices(), CableCounter.new(1 << 53, 1 << 53))
-  expect resumed_from_json(rounded(json.encode(cable.save()))) == cable
-}
-
-test "a snapshot that has lost one of its numbers is refused" {
-  name = each("first_numerator", "denominator", "position", "splices", "numerator", "high", "low")
-  expect json.try_decode<Snapshot>(saved_json.replace("\"{name}\"", `"other"`)) is none
-}
-
-// This has the format of a Snapshot with no check, and can hold any number of splices.
-data Unlimited is json.Json, bytes.Bytes {
-  first_numerator: Int = 3,
-  denominator: Int = 8,
-  position: Int = 100,
-  splices: List<Splice>,
-}
-
-test "a snapshot holds 100 splices, and no more" {
-  var written = Unlimited { splices: copy full_of_splices().splices() }
-  expect resumed_from_json(json.encode(written)) == full_of_splices()
-  expect bytes.try_decode<Snapshot>(bytes.encode(written))
-    == Snapshot { ..full_of_splices().save(), check: none }
-
-  written.splices.push(Splice { position: 101, numerator: 4 })
-  var message = "accepted"
-  _ = json.decode<Snapshot>(json.encode(written)) catch e { message = "{e}" }
-  expect message == `"splices": can't have more than 100 splices`
-  expect bytes.try_decode<Snapshot>(bytes.encode(written)) is none
-}
-
-// Each splice is a position and a numerator.
-fn refusal_to_resume(first: Int, denominator: Int, position: Int, pairs: [(Int, Int)]) -> Refusal? {
-  splices = Splices.of(pairs.map(pair => Splice { position: pair.0, numerator: pair.1 }))
-    else panic("there are too many")
-  snapshot = Snapshot { first_numerator: first, denominator, position, splices }
-
-  // A wrong check refuses any numbers, but isn't the reason if there's another.
-  mismatched = Snapshot { ..snapshot, check: crossing().save().check }
-  _ = CableCounter.resume(snapshot) catch e {
-    expect CableCounter.resume(mismatched) fails reason and reason == e
-    return e
-  }
-
-  expect CableCounter.resume(mismatched) fails :damaged
-  none
-}
-
-test refusal_to_resume {
-  3, 8, 0, [(-5, 4), (9, 6)]                 => none
-  0, 8, 0, []                                => :numerator_not_positive
-  3, 0, 0, []                                => :denominator_not_positive
-  3, 8, 0, [(5, 4), (9, 0)]                  => :numerator_not_positive
-  3, 8, 0, [(9, 4), (5, 6)]                  => :splices_out_of_order
-  3, 8, 0, [(5, 4), (5, 6)]                  => :splices_out_of_order
-  3, 8, smallest, []                         => :position_too_large
-  3, 2, largest, []                          => :total_too_large
-  3, 8, 0, [(smallest, 4)]                   => :splice_out_of_reach
-  1, 1, 0, [(0, largest), (1, 1)]            => none
-  1, 1, 0, [(0, largest), (2, 1)]            => none
-  1, 1, 2, [(0, largest), (2, 1)]            => :total_too_large
-  largest, 1, 0, [(-largest, largest)]       => none
-  1, 1, largest, [(-largest, 1)]             => none
-  1, largest, largest, [(-largest, largest)] => :total_too_large
-}
-
-// Returns why some JSON doesn't resume, or else the total that it resumes at.
-fn outcome_of(saved: Str) -> Text {
-  cable = resumed_from_json(saved) catch e { return "{e}" }
-  "{cable.total} m"
-}
-
-test "a save with one digit changed is refused as damaged" {
-  saved = json.encode(crossing().save())
-  expect outcome_of(saved) == "5276933 m"
-  expect outcome_of(saved.replace("12619778", "12719778")).contains("damaged")
-}
-
-test "damage that's ahead is refused, though it wouldn't move the total" {
-  var cable = short_cable()
-  _ = cable.read(-25)
-  expect cable.state() == (5, 1, 7)
-  (right, wrong) = each((`"numerator":6`, `"numerator":7`), (`"position":20`, `"position":21`))
-  expect outcome_of(json.encode(cable.save()).replace(right, wrong)).contains("damaged")
-}
-
-test "a save whose check has changed is refused as damaged" {
-  saved = json.encode(crossing().save())
-  Check { high, low } = try crossing().save().check
-  half = each(high, low)
-  wrong = each(half + 1, half + (1 << 32), -half, 0, largest, smallest)
-  expect outcome_of(saved.replace("{half}", "{wrong}")).contains("damaged")
-}
-
-// None of these is promised, but a plain sum of the numbers would miss the first two.
-test "a save is refused if numbers have changed places, or a splice is lost" {
-  (right, wrong) = each(
-    (`3,"denominator":8`, `8,"denominator":3`),
-    (`4},{"position":20,"numerator":6`, `6},{"position":20,"numerator":4`),
-    (`,{"position":20,"numerator":6}`, ""),
-  )
-  expect outcome_of(json.encode(short_cable().save()).replace(right, wrong)).contains("damaged")
-}
-
-fn with_each_bit_flipped(saved: [u8]) -> List<List<u8>> {
-  List.filled_by(saved.size * 8, bit => {
-    var flipped = copy saved
-    flipped[bit / 8] ^= 1 << (bit % 8)
-    flipped
-  })
-}
-
-test "no save with one bit flipped resumes as another counter" {
-  cable = each(short_cable(), crossing())
-  from_bytes = with_each_bit_flipped(bytes.encode(cable.save()))
-    .filter_map(saved => bytes.try_decode<Snapshot>(saved))
-  from_json = with_each_bit_flipped(json.encode(cable.save()))
-    .filter_map(saved => json.decode<Snapshot>(saved) catch _ { return none })
-  expect not from_bytes.is_empty() and not from_json.is_empty()
-  for snapshot in from_bytes + from_json {
-    resumed = CableCounter.resume(snapshot) catch _ { continue }
-    expect resumed == cable
-  }
 }
 
 fn wording(refusal: Refusal) -> Text { "{refusal}" }
