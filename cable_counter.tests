@@ -52,6 +52,17 @@ test "forgotten splices leave no trace" {
   expect repaired == plain
 }
 
+test "a ratio isn't reduced" {
+  var eighths = CableCounter.new(3, 8), sixteenths = CableCounter.new(6, 16)
+  expect eighths.read(5) == 1 and sixteenths.read(5) == 1
+  eighths.mark_splice(4)
+  sixteenths.mark_splice(8)
+  expect eighths.read(10) == 5 and sixteenths.read(10) == 5
+  expect eighths.pulses_to_go(10) == 7 and sixteenths.pulses_to_go(10) == 7
+  expect eighths.remainder == 7 and sixteenths.remainder == 14
+  expect eighths != sixteenths
+}
+
 test "a splice below zero changes the length at zero" {
   var cable = CableCounter.new(3, 8)
   expect cable.read(-4) == -2 and cable.state() == (-4, -2, 4)
@@ -122,6 +133,14 @@ test "a mark is refused only if it would leave more than 100 splices" {
   _ = cable.read(-1)
   cable.mark_splice(5)
   expect cable.splices().size == 100 and cable.splice_pairs().last() == (100, 5)
+}
+
+test "a call with two faults is refused for its numerator" {
+  expect CableCounter.new(0, 0) fails :numerator_not_positive
+
+  var cable = full_of_splices()
+  _ = cable.read(1)
+  expect cable.mark_splice(0) fails :numerator_not_positive
 }
 
 test "the pulses to go lead to the lowest position with enough metres" {
@@ -203,6 +222,15 @@ test "a larger first numerator lowers the total if the first splice is below zer
   expect cable.read(-6) == -5 and cable.state() == (-6, -4, 2)
 }
 
+test "a repair forgets a corrected stretch" {
+  var cable = short_cable()
+  expect cable.correct_stretch(2, 7) == 1 and cable.read(-15) == -11
+  cable.mark_splice(5)
+  expect cable.correct_stretch(2, 9) == 0
+  expect cable.read(15) == 17 and cable.state() == (30, 23, 1)
+  expect cable.correct_stretch(3, 9) fails :no_such_stretch
+}
+
 test "a correction needs a stretch that's there, and a positive numerator" {
   var cable = short_cable()
   expect cable.correct_stretch(each(3, -1, largest, smallest), each(5, 0)) fails :no_such_stretch
@@ -268,6 +296,16 @@ test "a corrected counter carries on from JSON and from bytes" {
   expect cable.correct_stretch(1, 7) == 0
   cable = restarted_through_bytes(restarted_through_json(cable))
   expect cable.read(25) == 19 and cable.state() == (30, 20, 0)
+}
+
+test "a counter with the largest numbers carries on from JSON and from bytes" {
+  var cable = CableCounter.new(largest, largest)
+  expect cable.read(largest) == largest and cable.total == largest
+  expect cable.save().check == Check { high: 3_159_188_744, low: 3_885_540_007 }
+
+  var resumed = each(restarted_through_json(cable), restarted_through_bytes(cable))
+  expect resumed == cable
+  expect resumed.read(-largest) == -largest and resumed.state() == (0, 0, 0)
 }
 
 fn wording(refusal: Refusal) -> Text { "{refusal}" }

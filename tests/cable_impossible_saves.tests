@@ -5,11 +5,15 @@ import ./cable_helpers { crossing }
 const largest = Int.max_value()
 const smallest = Int.min_value()
 
-// Each splice is a position and a numerator.
-fn refusal_to_resume(first: Int, denominator: Int, position: Int, pairs: [(Int, Int)]) -> Refusal? {
+// This has no check. Each splice is a position and a numerator.
+fn snapshot_of(first: Int, denominator: Int, position: Int, pairs: [(Int, Int)]) -> Snapshot {
   splices = Splices.of(pairs.map(pair => Splice { position: pair.0, numerator: pair.1 }))
     else panic("there are too many")
-  snapshot = Snapshot { first_numerator: first, denominator, position, splices }
+  Snapshot { first_numerator: first, denominator, position, splices }
+}
+
+fn refusal_to_resume(first: Int, denominator: Int, position: Int, pairs: [(Int, Int)]) -> Refusal? {
+  snapshot = snapshot_of(first, denominator, position, pairs)
 
   // A wrong check refuses any numbers, but isn't the reason if there's another.
   mismatched = Snapshot { ..snapshot, check: crossing().save().check }
@@ -38,4 +42,14 @@ test refusal_to_resume {
   largest, 1, 0, [(-largest, largest)]       => none
   1, 1, largest, [(-largest, 1)]             => none
   1, largest, largest, [(-largest, largest)] => :total_too_large
+}
+
+test "a snapshot with several faults is refused for the first, until each has been mended" {
+  expect refusal_to_resume(0, 0, smallest, [(9, 4), (5, 0)]) == :numerator_not_positive
+  expect refusal_to_resume(3, 0, smallest, [(9, 4), (5, 0)]) == :denominator_not_positive
+  expect refusal_to_resume(3, 8, smallest, [(9, 4), (5, 0)]) == :splices_out_of_order
+  expect refusal_to_resume(3, 8, smallest, [(9, 4), (15, 0)]) == :numerator_not_positive
+  expect refusal_to_resume(3, 8, smallest, [(9, 4), (15, 6)]) == :position_too_large
+  cable = CableCounter.resume(snapshot_of(3, 8, 20, [(9, 4), (15, 6)]))
+  expect cable.total == 10 and cable.remainder == 1
 }
