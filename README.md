@@ -142,7 +142,7 @@ no splices or with 100.
 
 ## What's proved
 
-These hold for every ratio, state and count. The ones about several calls are in proved.stet.
+These hold for every ratio, state and count. The ones about several calls are in laws/.
 "Too large" means beyond 2^63 - 1 in either direction.
 
 ### Of a scaler

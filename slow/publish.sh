@@ -7,9 +7,10 @@ work=$(mktemp -d)
 trap 'rm -rf "$work"' EXIT
 mkdir "$work/host" "$work/scaler"
 
-# Publishing leaves package.proved beside the sources, so it's given a copy of them.
-cp -R ./*.stet ./*.tests tests proofs saved "$work/scaler"
+# Publishing leaves package.proved beside the sources, so it's given a copy of the whole folder.
+cp -R ./* "$work/scaler"
 cd "$work/scaler"
+rm -rf tmp out dist
 
 stet publish "$work/host" scaler 1.0.0 > "$work/said.txt" 2>&1 || { cat "$work/said.txt"; exit 1; }
 cat "$work/said.txt"
