@@ -14,9 +14,9 @@ import ./checksum { check_of }
 import ./scaler { is_representable }
 import ./splices as splice_list
 import ./stretches {
-  Walk, differs_only_in, is_between, is_cable, is_in, later_splices_dont_count, length_at,
-  length_grows, measure, numerator_in, one_stretch_changes, position_reaching, pulses_in,
-  splices_before, walk, worth,
+  Walk, differs_only_in, is_between, is_cable, stretch_contains, later_splices_dont_count,
+  length_at, length_grows, measure, look_up_numerator, one_stretch_changes, position_reaching,
+  pulses_in, splices_behind_come_first, walk, numerator_of,
 }
 
 must not panic
@@ -41,7 +41,7 @@ pub type CableCounter {
   claim @total * @denominator + @remainder
     == length_at(@first_numerator, @marked.items(), @position)
   claim is_representable(@position) and is_representable(@total)
-  claim is_in(@marked.items(), @stretch, @position)
+  claim stretch_contains(@marked.items(), @stretch, @position)
   claim every splice in @marked.items() { is_representable(splice.position) }
 
 pub CableCounter is Equal
@@ -130,7 +130,7 @@ pub fn CableCounter.mark_splice(edit self, numerator: Int) fails Refusal {
   claim never allocates
   claim terminates
 
-  proof splices_before(@splices(), @stretch, @position)
+  proof splices_behind_come_first(@splices(), @stretch, @position)
   if numerator <= 0 { fail :numerator_not_positive }
   if @stretch == max_splices { fail :too_many_splices }
   spec before = @marked.items()
@@ -204,7 +204,7 @@ pub fn CableCounter.read(edit self, count: Int) -> Int fails Refusal {
 
   // The only loops are the walk's, which look up one numerator on each pass and one at the end.
   claim if (old self).splices().all(splice => not is_between(splice.position, old @position, end)) {
-    numerator_in.calls.size <= 2
+    look_up_numerator.calls.size <= 2
   }
 
   claim never allocates
@@ -393,7 +393,7 @@ pub spec fn CableCounter.is_lowest_with(self, metres: Int, position: Int) -> Boo
 pub spec fn CableCounter.numerator_of(self, stretch: Int) -> Int {
   require 0 <= stretch <= @splices().size
 
-  worth(@first_numerator, @splices(), stretch)
+  numerator_of(@first_numerator, @splices(), stretch)
 }
 
 // Each pulse of the stretch that's been counted gains the difference between the two numerators.
@@ -427,5 +427,5 @@ spec fn CableCounter.has_place(self, place: Place) -> Bool {
     and place.total * @denominator + place.remainder == @length(place.position)
     and is_representable(place.position)
     and is_representable(place.total)
-    and is_in(@splices(), place.stretch, place.position)
+    and stretch_contains(@splices(), place.stretch, place.position)
 }

@@ -11,37 +11,38 @@ pub data Walk { stretch: Int, length: i128 }
 // Walks from a position in the given stretch to any other. It only looks at the splices that it
 // crosses, and the nearest one on each side.
 pub fn walk(first: Int, splices: [Splice], start_stretch: Int, start: Int, end: Int) -> Walk {
-  proved require is_cable(first, splices), is_in(splices, start_stretch, start)
-  claim is_in(splices, result.stretch, end)
+  proved require is_cable(first, splices), stretch_contains(splices, start_stretch, start)
+  claim stretch_contains(splices, result.stretch, end)
   claim result.length == length_at(first, splices, end) - length_at(first, splices, start)
   claim if splices.all(splice => not is_between(splice.position, start, end)) {
-    numerator_in.calls.size <= 2
+    look_up_numerator.calls.size <= 2
   }
 
   var stretch = start_stretch, at = start, length: i128 = 0
   while stretch < splices.size and splices[stretch].position < end {
-    invariant numerator_in.calls.size == stretch - start_stretch
+    invariant look_up_numerator.calls.size == stretch - start_stretch
     invariant stretch == start_stretch or splices[stretch - 1].position < end
-    invariant touches(splices, stretch, at)
+    invariant stretch_touches(splices, stretch, at)
     invariant length == length_at(first, splices, at) - length_at(first, splices, start)
 
-    proof stretch_is_even(first, splices, stretch, at, splices[stretch].position)
+    proof stretch_has_one_ratio(first, splices, stretch, at, splices[stretch].position)
     proof length_grows(first, splices, start, splices[stretch].position)
-    length += (i128(splices[stretch].position) - at) * numerator_in(first, splices, stretch)
+    length += (i128(splices[stretch].position) - at) * look_up_numerator(first, splices, stretch)
     at = splices[stretch].position
     stretch += 1
   }
 
   while stretch > 0 and splices[stretch - 1].position >= end {
-    invariant numerator_in.calls.size == max(stretch - start_stretch, start_stretch - stretch)
+    invariant look_up_numerator.calls.size == max(stretch - start_stretch, start_stretch - stretch)
     invariant stretch <= start_stretch or splices[stretch - 1].position < end
-    invariant touches(splices, stretch, at)
+    invariant stretch_touches(splices, stretch, at)
     invariant stretch == splices.size or end <= splices[stretch].position
     invariant length == length_at(first, splices, at) - length_at(first, splices, start)
 
-    proof stretch_is_even(first, splices, stretch, at, splices[stretch - 1].position)
+    proof stretch_has_one_ratio(first, splices, stretch, at, splices[stretch - 1].position)
     proof length_grows(first, splices, start, splices[stretch - 1].position)
-    length += (i128(splices[stretch - 1].position) - at) * numerator_in(first, splices, stretch)
+    length += (i128(splices[stretch - 1].position) - at)
+      * look_up_numerator(first, splices, stretch)
     at = splices[stretch - 1].position
     stretch -= 1
   }
@@ -54,20 +55,20 @@ pub fn walk(first: Int, splices: [Splice], start_stretch: Int, start: Int, end: 
     is_between(splices[start_stretch - 1].position, start, end)
   }
 
-  proof stretch_is_even(first, splices, stretch, at, end)
+  proof stretch_has_one_ratio(first, splices, stretch, at, end)
   proof length_grows(first, splices, start, end)
-  Walk { stretch, length: length + (i128(end) - at) * numerator_in(first, splices, stretch) }
+  Walk { stretch, length: length + (i128(end) - at) * look_up_numerator(first, splices, stretch) }
 }
 
 // Finds the stretch that a position is in, and the cable's whole length there.
 pub fn measure(first: Int, splices: [Splice], position: Int) -> Walk {
   proved require is_cable(first, splices)
-  claim is_in(splices, result.stretch, position)
+  claim stretch_contains(splices, result.stretch, position)
   claim result.length == length_at(first, splices, position)
 
   // The walk starts in stretch 0, where the length is just the position times the first numerator.
   start = if splices.first() is some(splice) { splice.position } else { 0 }
-  proof from_its_start(first, splices, 0, start)
+  proof length_from_stretch_start(first, splices, 0, start)
   proof length_fits(first, splices, position)
   walked = walk(first, splices, 0, start, position)
   Walk { ..walked, length: i128(start) * first + walked.length }
@@ -82,14 +83,14 @@ pub fn position_reaching(first: Int, splices: [Splice], goal: i128) -> i128 {
   var at = 0, length: i128 = 0, numerator = first
   spec var stretch = 0
   for i, splice in splices {
-    invariant stretch == i and numerator == worth(first, splices, i)
+    invariant stretch == i and numerator == numerator_of(first, splices, i)
     invariant if i == 0 {
       at == 0 and length == 0
     } else {
       at == splices[i - 1].position and length == length_at(first, splices, at) and length < goal
     }
 
-    proof from_its_start(first, splices, i, splice.position)
+    proof length_from_stretch_start(first, splices, i, splice.position)
     proof length_fits(first, splices, splice.position)
     length_at_splice = length + (i128(splice.position) - at) * numerator
     if length_at_splice >= goal { break }
@@ -106,19 +107,29 @@ pub fn position_reaching(first: Int, splices: [Splice], goal: i128) -> i128 {
   prove length + (position - 1 - at) * numerator < goal <= length + (position - at) * numerator
 
   // That position and the one before it are both measured by this stretch.
-  prove is_in(splices, stretch, position)
-  proof from_its_start(first, splices, stretch, position)
-  proof from_its_start(first, splices, stretch, position - 1)
+  prove stretch_contains(splices, stretch, position)
+  proof length_from_stretch_start(first, splices, stretch, position)
+  proof length_from_stretch_start(first, splices, stretch, position - 1)
   position
 }
 
-pub fn numerator_in(first: Int, splices: [Splice], stretch: Int) -> Int {
+// A walk calls this once for each stretch that it passes through. So claims count its calls to
+// limit a reading's work, which they can't measure in time.
+pub fn look_up_numerator(first: Int, splices: [Splice], stretch: Int) -> Int {
   require 0 <= stretch <= splices.size
 
   if stretch == 0 { first } else { splices[stretch - 1].numerator }
 }
 
 // The rest of this file is only for the proofs.
+
+// What a stretch's numerator is, for claims. It has the same body as look_up_numerator, and has to
+// stay separate, or one slip would change both the code and the claims that judge it.
+pub spec fn numerator_of(first: Int, splices: [Splice], stretch: Int) -> Int {
+  require 0 <= stretch <= splices.size
+
+  if stretch == 0 { first } else { splices[stretch - 1].numerator }
+}
 
 // The exact length at a position, added up over the stretches.
 pub spec fn length_at(first: Int, splices: [Splice], position: Int) -> Int {
@@ -142,24 +153,20 @@ pub spec fn is_measurable(length: Int) -> Bool {
   -(1 << 126) + (1 << 63) <= length <= (1 << 126) - (1 << 63)
 }
 
-pub spec fn is_in(splices: [Splice], stretch: Int, position: Int) -> Bool {
-  touches(splices, stretch, position) and (stretch == 0 or splices[stretch - 1].position < position)
+// Each position is in just one stretch. A splice's own position is in the stretch before it.
+pub spec fn stretch_contains(splices: [Splice], stretch: Int, position: Int) -> Bool {
+  stretch_touches(splices, stretch, position)
+    and (stretch == 0 or splices[stretch - 1].position < position)
 }
 
 // The position is in the stretch, or at the splice that it starts from.
-spec fn touches(splices: [Splice], stretch: Int, position: Int) -> Bool {
+spec fn stretch_touches(splices: [Splice], stretch: Int, position: Int) -> Bool {
   0 <= stretch <= splices.size
     and (stretch == 0 or splices[stretch - 1].position <= position)
     and (stretch == splices.size or position <= splices[stretch].position)
 }
 
 pub spec fn is_between(position: Int, a: Int, b: Int) -> Bool { min(a, b) < position < max(a, b) }
-
-pub spec fn worth(first: Int, splices: [Splice], stretch: Int) -> Int {
-  require 0 <= stretch <= splices.size
-
-  if stretch == 0 { first } else { splices[stretch - 1].numerator }
-}
 
 // How many of a stretch's pulses count toward the length at a position. Stretch 0 is measured from
 // position 0, so its count may be negative.
@@ -186,6 +193,8 @@ pub spec fn differs_only_in(
     }
 }
 
+// A new numerator for one stretch changes a length by the difference, for each of that stretch's
+// pulses that the length counts.
 pub proof fn one_stretch_changes(
   stretch: Int,
   first: Int,
@@ -197,7 +206,7 @@ pub proof fn one_stretch_changes(
   require is_cable(first, splices), 0 <= stretch <= splices.size
   require differs_only_in(stretch, first, splices, new_first, new_splices)
   claim length_at(new_first, new_splices, position) - length_at(first, splices, position)
-    == (worth(new_first, new_splices, stretch) - worth(first, splices, stretch))
+    == (numerator_of(new_first, new_splices, stretch) - numerator_of(first, splices, stretch))
       * pulses_in(splices, stretch, position)
 
   if splices.last() is some(last) {
@@ -228,8 +237,9 @@ pub proof fn later_splices_dont_count(first: Int, splices: [Splice], kept: Int, 
   }
 }
 
-proof fn from_its_start(first: Int, splices: [Splice], stretch: Int, position: Int) {
-  require is_cable(first, splices), touches(splices, stretch, position)
+// A length is the length where its stretch starts, plus the pulses since then times its numerator.
+proof fn length_from_stretch_start(first: Int, splices: [Splice], stretch: Int, position: Int) {
+  require is_cable(first, splices), stretch_touches(splices, stretch, position)
   claim length_at(first, splices, position)
     == if stretch == 0 {
       position * first
@@ -239,10 +249,13 @@ proof fn from_its_start(first: Int, splices: [Splice], stretch: Int, position: I
     }
 }
 
-pub proof fn stretch_is_even(first: Int, splices: [Splice], stretch: Int, a: Int, b: Int) {
-  require is_cable(first, splices), touches(splices, stretch, a), touches(splices, stretch, b)
+// Between two positions in one stretch, every pulse is worth that stretch's numerator.
+pub proof fn stretch_has_one_ratio(first: Int, splices: [Splice], stretch: Int, a: Int, b: Int) {
+  require is_cable(first, splices),
+    stretch_touches(splices, stretch, a),
+    stretch_touches(splices, stretch, b)
   claim length_at(first, splices, b) - length_at(first, splices, a)
-    == (b - a) * worth(first, splices, stretch)
+    == (b - a) * numerator_of(first, splices, stretch)
 }
 
 // Each pulse is worth at least one part, and at most the largest Int.
@@ -269,11 +282,12 @@ proof fn length_fits(first: Int, splices: [Splice], position: Int) {
   claim -(1 << 126) + (1 << 63) <= length_at(first, splices, position) < 1 << 127
 
   start = if splices.first() is some(splice) { min(position, splice.position) } else { position }
-  from_its_start(first, splices, 0, start)
+  length_from_stretch_start(first, splices, 0, start)
   length_grows(first, splices, start, position)
 }
 
-pub proof fn splices_before(splices: [Splice], stretch: Int, position: Int) {
+// Picking out the splices that are behind a position gives the start of the list.
+pub proof fn splices_behind_come_first(splices: [Splice], stretch: Int, position: Int) {
   require 0 <= stretch <= splices.size
   require every i, splice in splices { (splice.position < position) == (i < stretch) }
   claim splices.filter(splice => splice.position < position) == splices[..stretch]

@@ -1,7 +1,8 @@
 // Laws about a cable counter's readings and corrections.
 import ../cable_counter { CableCounter }
 import ../stretches {
-  later_splices_dont_count, length_grows, numerator_in, one_stretch_changes, stretch_is_even,
+  later_splices_dont_count, length_grows, look_up_numerator, one_stretch_changes,
+  stretch_has_one_ratio,
 }
 
 // A counter's claims speak of `length`, so this ties that to the rule for one pulse: it's worth the
@@ -13,7 +14,7 @@ pub proof fn each_pulse_has_its_own_ratio(cable: CableCounter, stretch: Int, pos
     == if stretch == 0 { cable.first_numerator } else { cable.splices()[stretch - 1].numerator }
   claim if stretch == 0 { cable.length(position) == position * cable.first_numerator }
 
-  stretch_is_even(cable.first_numerator, cable.splices(), stretch, position - 1, position)
+  stretch_has_one_ratio(cable.first_numerator, cable.splices(), stretch, position - 1, position)
   if stretch == 0 {
     later_splices_dont_count(cable.first_numerator, cable.splices(), 0, position)
   }
@@ -98,7 +99,7 @@ pub fn only_that_stretch_is_corrected(
     pulse - 1,
   )
   prove if is_inside { cable.length(pulse) - cable.length(pulse - 1) == numerator } by {
-    stretch_is_even(cable.first_numerator, cable.splices(), stretch, pulse - 1, pulse)
+    stretch_has_one_ratio(cable.first_numerator, cable.splices(), stretch, pulse - 1, pulse)
   }
 
   proof_only(
@@ -115,7 +116,7 @@ pub fn correcting_back_restores(before: CableCounter, stretch: Int, numerator: I
 
   var cable = copy before
   out = cable.correct_stretch(stretch, numerator) catch _ { return true }
-  original = numerator_in(before.first_numerator, before.splices(), stretch)
+  original = look_up_numerator(before.first_numerator, before.splices(), stretch)
   prove cable.corrected_total(stretch, original) == before.total by {
     one_stretch_changes(
       stretch,
@@ -136,8 +137,10 @@ pub fn same_numerator_changes_nothing(before: CableCounter, stretch: Int) -> Boo
   claim succeeds and result
 
   var cable = copy before
-  moved =
-    cable.correct_stretch(stretch, numerator_in(before.first_numerator, before.splices(), stretch))
+  moved = cable.correct_stretch(
+    stretch,
+    look_up_numerator(before.first_numerator, before.splices(), stretch),
+  )
   proof equal_means_the_same(cable, before)
   moved == 0 and cable == before
 }
