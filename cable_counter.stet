@@ -14,9 +14,8 @@ import ./checksum { check_of }
 import ./scaler { is_representable }
 import ./splices as splice_list
 import ./stretches {
-  Walk, differs_only_in, is_between, is_cable, stretch_contains, later_splices_dont_count,
-  length_at, length_grows, measure, look_up_numerator, one_stretch_changes, position_reaching,
-  pulses_in, splices_behind_come_first, walk, numerator_of,
+  Ratios, Walk, is_between, later_splices_dont_count, length_grows, one_stretch_changes,
+  splices_behind_come_first,
 }
 
 must not panic
@@ -37,11 +36,10 @@ pub type CableCounter {
   stretch: Int,
   marked: Splices,
 }
-  claim 0 <= @remainder < @denominator and is_cable(@first_numerator, @marked.items())
-  claim @total * @denominator + @remainder
-    == length_at(@first_numerator, @marked.items(), @position)
+  claim 0 <= @remainder < @denominator and @ratios().are_valid()
+  claim @total * @denominator + @remainder == @ratios().length_at(@position)
   claim is_representable(@position) and is_representable(@total)
-  claim stretch_contains(@marked.items(), @stretch, @position)
+  claim @ratios().stretch_contains(@stretch, @position)
   claim every splice in @marked.items() { is_representable(splice.position) }
 
 pub CableCounter is Equal
@@ -114,6 +112,10 @@ pub fn CableCounter.splices(self) -> [Splice] {
   @marked.items()
 }
 
+internal fn CableCounter.ratios(self) -> Ratios {
+  Ratios { first_numerator: @first_numerator, splices: @marked.items() }
+}
+
 // Gives a new numerator to all the cable beyond the present position, and forgets every splice
 // that's at or beyond it.
 pub fn CableCounter.mark_splice(edit self, numerator: Int) fails Refusal {
@@ -133,11 +135,11 @@ pub fn CableCounter.mark_splice(edit self, numerator: Int) fails Refusal {
   proof splices_behind_come_first(@splices(), @stretch, @position)
   if numerator <= 0 { fail :numerator_not_positive }
   if @stretch == max_splices { fail :too_many_splices }
-  spec before = @marked.items()
+  spec before = @ratios()
   @marked.replace_from(@stretch, Splice { position: @position, numerator })
 
   // The cable is as it was up to here, since the forgotten splices didn't count.
-  proof later_splices_dont_count(@first_numerator, before, @stretch, @position)
+  proof later_splices_dont_count(before, @stretch, @position)
 }
 
 // Gives one stretch the numerator that it should always have had, and returns how many whole metres
@@ -149,14 +151,7 @@ pub fn CableCounter.correct_stretch(edit self, stretch: Int, numerator: Int) -> 
   }
 
   claim if succeeds {
-    @numerator_of(stretch) == numerator
-      and differs_only_in(
-        stretch,
-        old @first_numerator,
-        (old self).splices(),
-        @first_numerator,
-        @splices(),
-      )
+    @numerator_of(stretch) == numerator and (old self).ratios().differ_only_in(stretch, @ratios())
   }
 
   claim @position == old @position and @denominator == old @denominator
@@ -172,14 +167,7 @@ pub fn CableCounter.correct_stretch(edit self, stretch: Int, numerator: Int) -> 
     snapshot.splices.set_numerator(stretch - 1, numerator)
   }
 
-  proof one_stretch_changes(
-    stretch,
-    @first_numerator,
-    @splices(),
-    snapshot.first_numerator,
-    snapshot.splices.items(),
-    @position,
-  )
+  proof one_stretch_changes(stretch, @ratios(), snapshot.ratios(), @position)
 
   // Resuming tests the numerator, and works the total out again.
   corrected = CableCounter.resume(snapshot)
@@ -204,7 +192,7 @@ pub fn CableCounter.read(edit self, count: Int) -> Int fails Refusal {
 
   // The only loops are the walk's, which look up one numerator on each pass and one at the end.
   claim if (old self).splices().all(splice => not is_between(splice.position, old @position, end)) {
-    look_up_numerator.calls.size <= 2
+    Ratios.look_up_numerator.calls.size <= 2
   }
 
   claim never allocates
@@ -238,13 +226,13 @@ pub fn CableCounter.pulses_to_go(self, metres: Int) -> Int fails Refusal {
   claim never allocates
   claim terminates
 
-  position = position_reaching(@first_numerator, @splices(), i128(metres) * @denominator)
+  position = @ratios().position_reaching(i128(metres) * @denominator)
   prove @is_lowest_with(metres, position)
   prove every count: Int {
     if @is_lowest_with(metres, @position + count) { @position + count == position }
   } by {
-    length_grows(@first_numerator, @splices(), @position + count, position - 1)
-    length_grows(@first_numerator, @splices(), position, @position + count - 1)
+    length_grows(@ratios(), @position + count, position - 1)
+    length_grows(@ratios(), position, @position + count - 1)
   }
 
   place = @place_at(position)
@@ -265,6 +253,10 @@ pub data Snapshot {
 }
 
 pub Snapshot is Json, Bytes { is_saved = true }
+
+fn Snapshot.ratios(self) -> Ratios {
+  Ratios { first_numerator: @first_numerator, splices: @splices.items() }
+}
 
 pub fn CableCounter.save(self) -> Snapshot {
   claim result.first_numerator == @first_numerator and result.denominator == @denominator
@@ -314,7 +306,7 @@ pub fn CableCounter.resume(snapshot: Snapshot) -> CableCounter fails Refusal {
   }
 
   if narrowed(position) is none { fail :position_too_large }
-  Walk { stretch, length } = measure(first_numerator, items, position)
+  Walk { stretch, length } = snapshot.ratios().measure(position)
   total = narrowed(length.floor_div(denominator)) else fail :total_too_large
 
   // This comes last, since the other refusals say more about what's wrong.
@@ -349,8 +341,8 @@ fn CableCounter.place_at(self, wide_position: i128) -> Place fails Refusal {
   }
 
   position = narrowed(wide_position) else fail :position_too_large
-  walked = walk(@first_numerator, @splices(), @stretch, @position, position)
-  proof length_grows(@first_numerator, @splices(), @position, position)
+  walked = @ratios().walk(@stretch, @position, position)
+  proof length_grows(@ratios(), @position, position)
   owed = walked.length + @remainder
   prove @length(position) == @total * @denominator + owed
   prove @total_at(position) == @total + owed.floor_div(@denominator)
@@ -370,9 +362,7 @@ fn narrowed(wide: i128) -> Int? {
 // The rest of this file is only for the proofs.
 
 // The exact length at any position, in parts of the denominator, by the splices marked so far.
-pub spec fn CableCounter.length(self, position: Int) -> Int {
-  length_at(@first_numerator, @splices(), position)
-}
+pub spec fn CableCounter.length(self, position: Int) -> Int { @ratios().length_at(position) }
 
 pub spec fn CableCounter.total_at(self, position: Int) -> Int {
   @length(position).floor_div(@denominator)
@@ -393,14 +383,14 @@ pub spec fn CableCounter.is_lowest_with(self, metres: Int, position: Int) -> Boo
 pub spec fn CableCounter.numerator_of(self, stretch: Int) -> Int {
   require 0 <= stretch <= @splices().size
 
-  numerator_of(@first_numerator, @splices(), stretch)
+  @ratios().numerator_of(stretch)
 }
 
 // Each pulse of the stretch that's been counted gains the difference between the two numerators.
 pub spec fn CableCounter.corrected_total(self, stretch: Int, numerator: Int) -> Int {
   require 0 <= stretch <= @splices().size
 
-  gain = (numerator - @numerator_of(stretch)) * pulses_in(@splices(), stretch, @position)
+  gain = (numerator - @numerator_of(stretch)) * @ratios().pulses_in(stretch, @position)
   (@length(@position) + gain).floor_div(@denominator)
 }
 
@@ -412,13 +402,11 @@ pub spec fn CableCounter.can_correct(self, stretch: Int, numerator: Int) -> Bool
 }
 
 pub spec fn is_possible(snapshot: Snapshot) -> Bool {
-  Snapshot { first_numerator, denominator, position, splices, check: _ } = snapshot
+  Snapshot { denominator, position, splices, .. } = snapshot
   denominator > 0
-    and is_cable(first_numerator, splices.items())
+    and snapshot.ratios().are_valid()
     and is_representable(position)
-    and is_representable(
-      length_at(first_numerator, splices.items(), position).floor_div(denominator)
-    )
+    and is_representable(snapshot.ratios().length_at(position).floor_div(denominator))
     and every splice in splices.items() { is_representable(splice.position) }
 }
 
@@ -427,5 +415,5 @@ spec fn CableCounter.has_place(self, place: Place) -> Bool {
     and place.total * @denominator + place.remainder == @length(place.position)
     and is_representable(place.position)
     and is_representable(place.total)
-    and stretch_contains(@splices(), place.stretch, place.position)
+    and @ratios().stretch_contains(place.stretch, place.position)
 }

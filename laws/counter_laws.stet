@@ -1,8 +1,7 @@
 // Laws about a cable counter's readings and corrections.
 import ../cable_counter { CableCounter }
 import ../stretches {
-  later_splices_dont_count, length_grows, look_up_numerator, one_stretch_changes,
-  stretch_has_one_ratio,
+  later_splices_dont_count, length_grows, one_stretch_changes, stretch_has_one_ratio,
 }
 
 // A counter's claims speak of `length`, so this ties that to the rule for one pulse: it's worth the
@@ -14,10 +13,8 @@ pub proof fn each_pulse_has_its_own_ratio(cable: CableCounter, stretch: Int, pos
     == if stretch == 0 { cable.first_numerator } else { cable.splices()[stretch - 1].numerator }
   claim if stretch == 0 { cable.length(position) == position * cable.first_numerator }
 
-  stretch_has_one_ratio(cable.first_numerator, cable.splices(), stretch, position - 1, position)
-  if stretch == 0 {
-    later_splices_dont_count(cable.first_numerator, cable.splices(), 0, position)
-  }
+  stretch_has_one_ratio(cable.ratios(), stretch, position - 1, position)
+  if stretch == 0 { later_splices_dont_count(cable.ratios(), 0, position) }
 }
 
 // Paying out never shortens the cable, and hauling back never lengthens it.
@@ -25,7 +22,7 @@ pub proof fn total_follows_the_drum(cable: CableCounter, nearer: Int, further: I
   require nearer <= further
   claim cable.total_at(nearer) <= cable.total_at(further)
 
-  length_grows(cable.first_numerator, cable.splices(), nearer, further)
+  length_grows(cable.ratios(), nearer, further)
 }
 
 // A counter is no more than its snapshot, whatever readings and forgotten splices led to it.
@@ -82,24 +79,10 @@ pub fn only_that_stretch_is_corrected(
   spec splices = before.splices()
   spec is_inside = (stretch == 0 or splices[stretch - 1].position < pulse)
     and (stretch == splices.size or pulse <= splices[stretch].position)
-  proof one_stretch_changes(
-    stretch,
-    before.first_numerator,
-    splices,
-    cable.first_numerator,
-    cable.splices(),
-    pulse,
-  )
-  proof one_stretch_changes(
-    stretch,
-    before.first_numerator,
-    splices,
-    cable.first_numerator,
-    cable.splices(),
-    pulse - 1,
-  )
+  proof one_stretch_changes(stretch, before.ratios(), cable.ratios(), pulse)
+  proof one_stretch_changes(stretch, before.ratios(), cable.ratios(), pulse - 1)
   prove if is_inside { cable.length(pulse) - cable.length(pulse - 1) == numerator } by {
-    stretch_has_one_ratio(cable.first_numerator, cable.splices(), stretch, pulse - 1, pulse)
+    stretch_has_one_ratio(cable.ratios(), stretch, pulse - 1, pulse)
   }
 
   proof_only(
@@ -116,16 +99,9 @@ pub fn correcting_back_restores(before: CableCounter, stretch: Int, numerator: I
 
   var cable = copy before
   out = cable.correct_stretch(stretch, numerator) catch _ { return true }
-  original = look_up_numerator(before.first_numerator, before.splices(), stretch)
+  original = before.ratios().look_up_numerator(stretch)
   prove cable.corrected_total(stretch, original) == before.total by {
-    one_stretch_changes(
-      stretch,
-      cable.first_numerator,
-      cable.splices(),
-      before.first_numerator,
-      before.splices(),
-      before.position,
-    )
+    one_stretch_changes(stretch, cable.ratios(), before.ratios(), before.position)
   }
 
   back = cable.correct_stretch(stretch, original)
@@ -137,10 +113,7 @@ pub fn same_numerator_changes_nothing(before: CableCounter, stretch: Int) -> Boo
   claim succeeds and result
 
   var cable = copy before
-  moved = cable.correct_stretch(
-    stretch,
-    look_up_numerator(before.first_numerator, before.splices(), stretch),
-  )
+  moved = cable.correct_stretch(stretch, before.ratios().look_up_numerator(stretch))
   proof equal_means_the_same(cable, before)
   moved == 0 and cable == before
 }

@@ -1,10 +1,8 @@
 // The law that `resume` accepts only what some counter could have come to. Its proof builds that
 // counter a call at a time, and is far too slow to run.
-import ../cable_counter { CableCounter, Splice }
+import ../cable_counter { CableCounter }
 import ../scaler { is_representable }
-import ../stretches {
-  later_splices_dont_count, length_at, length_grows, one_stretch_changes, pulses_in,
-}
+import ../stretches { Ratios, later_splices_dont_count, length_grows, one_stretch_changes }
 
 // However a counter was made or resumed, a new one comes to it by readings, marks and corrections
 // alone. This is worded without is_possible, so that a slip there can't let an impossible snapshot
@@ -21,7 +19,7 @@ pub fn every_counter_is_reachable(goal: CableCounter) -> Bool {
     invariant every j in 0..i { cable.splices()[j].position == goal.splices()[j].position }
     invariant every earlier in cable.splices() { earlier.numerator == 1 }
 
-    proof ones_count_pulses(cable.splices(), splice.position)
+    proof ones_count_pulses(cable.ratios(), splice.position)
     creep(edit cable, splice.position)
     prove cable.splices().filter(earlier => earlier.position < cable.position) == cable.splices()
     cable.mark_splice(1)
@@ -29,7 +27,7 @@ pub fn every_counter_is_reachable(goal: CableCounter) -> Bool {
 
   // Back in stretch 0, correcting the others doesn't move the total.
   start = min(min(0, goal.position), goal.splices().first()?.position else 0)
-  proof ones_count_pulses(cable.splices(), start)
+  proof ones_count_pulses(cable.ratios(), start)
   creep(edit cable, start)
   for i, splice in goal.splices() {
     invariant cable.first_numerator == 1 and cable.position == start
@@ -40,7 +38,7 @@ pub fn every_counter_is_reachable(goal: CableCounter) -> Bool {
         and (j >= i or laid.numerator == goal.splices()[j].numerator)
     }
 
-    prove pulses_in(cable.splices(), i + 1, start) == 0
+    prove cable.ratios().pulses_in(i + 1, start) == 0
     _ = cable.correct_stretch(i + 1, splice.numerator)
   }
 
@@ -49,12 +47,13 @@ pub fn every_counter_is_reachable(goal: CableCounter) -> Bool {
   cable == goal
 }
 
-proof fn ones_count_pulses(splices: [Splice], position: Int) {
-  require every splice in splices { splice.numerator == 1 }
-  claim length_at(1, splices, position) == position
+proof fn ones_count_pulses(ratios: Ratios, position: Int) {
+  require ratios.first_numerator == 1, every splice in ratios.splices { splice.numerator == 1 }
+  claim ratios.length_at(position) == position
+  decreases ratios.splices.size
 
-  if splices.last() is some(last) {
-    ones_count_pulses(splices[..splices.size - 1], min(position, last.position))
+  if ratios.splices.last() is some(last) {
+    ones_count_pulses(ratios.without_last_splice(), min(position, last.position))
   }
 }
 
@@ -63,42 +62,35 @@ proof fn ones_count_pulses(splices: [Splice], position: Int) {
 fn raise_first_numerator(edit cable: CableCounter, goal: CableCounter) {
   proved require cable.splices() == goal.splices() and cable.denominator == goal.denominator
   proved require cable.first_numerator <= goal.first_numerator and cable.position <= goal.position
-  proved require pulses_in(goal.splices(), 0, cable.position) <= 0
+  proved require goal.ratios().pulses_in(0, cable.position) <= 0
   claim succeeds and cable.first_numerator == goal.first_numerator
   claim cable.splices() == goal.splices() and cable.denominator == goal.denominator
 
   while cable.first_numerator < goal.first_numerator {
     invariant cable.splices() == goal.splices() and cable.denominator == goal.denominator
     invariant cable.first_numerator <= goal.first_numerator and cable.position <= goal.position
-    invariant pulses_in(goal.splices(), 0, cable.position) <= 0
+    invariant goal.ratios().pulses_in(0, cable.position) <= 0
     decreases goal.first_numerator - cable.first_numerator + goal.position - cable.position
 
     spec here = cable.position
     if cable.total < 0 and cable.position < goal.position {
-      proof length_grows(cable.first_numerator, cable.splices(), here, here + 1)
+      proof length_grows(cable.ratios(), here, here + 1)
 
       // The first numerator is never raised at a place where that would add to the length.
-      prove if here == 0 and pulses_in(goal.splices(), 0, 1) > 0 { cable.length(here) == 0 } by {
-        later_splices_dont_count(cable.first_numerator, cable.splices(), 0, here)
+      prove if here == 0 and goal.ratios().pulses_in(0, 1) > 0 { cable.length(here) == 0 } by {
+        later_splices_dont_count(cable.ratios(), 0, here)
       }
 
       prove cable.total <= cable.total_at(here + 1) < cable.total + (1 << 63)
       _ = cable.read(1)
     } else {
       spec next = cable.corrected_total(0, cable.first_numerator + 1)
-      proof one_stretch_changes(
-        0,
-        cable.first_numerator,
-        cable.splices(),
-        goal.first_numerator,
-        goal.splices(),
-        here,
-      )
+      proof one_stretch_changes(0, cable.ratios(), goal.ratios(), here)
       prove cable.total - (1 << 63) < next <= cable.total
 
       // The total can only fall as far as the goal's, which is in range.
       prove if here == goal.position {
-        goal.length(here) <= cable.length(here) + pulses_in(goal.splices(), 0, here)
+        goal.length(here) <= cable.length(here) + goal.ratios().pulses_in(0, here)
       }
 
       prove if here == goal.position { goal.total <= next }
@@ -119,8 +111,8 @@ fn creep(edit cable: CableCounter, end: Int) {
 
     count = if cable.position < end { 1 } else { -1 }
     spec next = cable.position + count
-    proof length_grows(cable.first_numerator, cable.splices(), cable.position, next)
-    proof length_grows(cable.first_numerator, cable.splices(), next, end)
+    proof length_grows(cable.ratios(), cable.position, next)
+    proof length_grows(cable.ratios(), next, end)
     prove cable.total_at(cable.position) == cable.total
 
     // The next total is in range, since it's between two that are.
