@@ -160,19 +160,23 @@ pub fn CableCounter.correct_stretch(edit self, stretch: Int, numerator: Int) -> 
   claim terminates
 
   if not (0 <= stretch <= @splices().size) { fail :no_such_stretch }
-  var snapshot = @unchecked_snapshot()
+  if numerator <= 0 { fail :numerator_not_positive }
+
+  // The correction is tried on a copy, since it may yet be refused.
+  var first_numerator = @first_numerator, marked = @marked
   if stretch == 0 {
-    snapshot.first_numerator = numerator
+    first_numerator = numerator
   } else {
-    snapshot.splices.set_numerator(stretch - 1, numerator)
+    marked.set_numerator(stretch - 1, numerator)
   }
 
-  proof one_stretch_changes(stretch, @ratios(), snapshot.ratios(), @position)
-
-  // Resuming tests the numerator, and works the total out again.
-  corrected = CableCounter.resume(snapshot)
-  moved = narrowed(i128(corrected.total) - @total) else fail :correction_too_large
-  self = corrected
+  corrected = Ratios { first_numerator, splices: marked.items() }
+  proof one_stretch_changes(stretch, @ratios(), corrected, @position)
+  length = corrected.measure(@position).length
+  total = narrowed(length.floor_div(@denominator)) else fail :total_too_large
+  moved = narrowed(i128(total) - @total) else fail :correction_too_large
+  remainder = Int(length.floor_mod(@denominator))
+  self = CableCounter { ..self, first_numerator, total, remainder, marked }
   moved
 }
 
