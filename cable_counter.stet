@@ -8,9 +8,9 @@
 
 pub module
 
-import bytes { Bytes }
-import json { Json }
-import ./checksum { check_of }
+// Saving and resuming are in counter_saves.stet.
+part counter_saves
+
 import ./scaler { is_representable }
 import ./splices as splice_list
 import ./stretches {
@@ -22,7 +22,6 @@ must not panic
 
 pub type Splice = splice_list.Splice
 pub type Splices = splice_list.Splices
-pub type Check = checksum.Check
 pub const max_splices = splice_list.max_splices
 
 // The position is in pulses, and the length there is total + remainder / denominator metres.
@@ -214,6 +213,35 @@ pub fn CableCounter.read(edit self, count: Int) -> Int fails Refusal {
   moved
 }
 
+// The part of a counter that a reading changes.
+data Place { position: Int, total: Int, remainder: Int, stretch: Int }
+
+// Works out where a reading would leave the counter, without moving it.
+fn CableCounter.place_at(self, wide_position: i128) -> Place fails Refusal {
+  claim (fails :position_too_large) == not is_representable(wide_position)
+  claim (fails :total_too_large)
+    == (is_representable(wide_position) and not is_representable(@total_at(wide_position)))
+  claim succeeds == (is_representable(wide_position) and is_representable(@total_at(wide_position)))
+  claim if succeeds {
+    result.position == wide_position
+      and result.total == @total_at(wide_position)
+      and @has_place(result)
+  }
+
+  position = narrowed(wide_position) else fail :position_too_large
+  walked = @ratios().walk(@stretch, @position, position)
+  proof length_grows(@ratios(), @position, position)
+  owed = walked.length + @remainder
+  prove @length(position) == @total * @denominator + owed
+  prove @total_at(position) == @total + owed.floor_div(@denominator)
+  total = narrowed(@total + owed.floor_div(@denominator)) else fail :total_too_large
+  Place { position, total, remainder: Int(owed.floor_mod(@denominator)), stretch: walked.stretch }
+}
+
+fn CableCounter.metres_to(self, place: Place) -> Int fails Refusal {
+  narrowed(i128(place.total) - @total) else fail :move_too_large
+}
+
 // The count from here to the lowest position whose total is at least this many metres, by the
 // splices marked so far. It may be zero or negative, and fails if `read` wouldn't accept it.
 pub fn CableCounter.pulses_to_go(self, metres: Int) -> Int fails Refusal {
@@ -242,120 +270,6 @@ pub fn CableCounter.pulses_to_go(self, metres: Int) -> Int fails Refusal {
   place = @place_at(position)
   _ = @metres_to(place)
   Int.of(i128(place.position) - @position) else fail :count_too_large
-}
-
-// The whole of a counter, since its total and remainder follow from these. Reading one from JSON or
-// bytes doesn't test its numbers, so that `resume` can say what's wrong with them. The field names
-// are part of what callers have saved.
-pub data Snapshot {
-  first_numerator: Int,
-  denominator: Int,
-  position: Int,
-  splices: Splices,
-  // Older saves have none, and nor do numbers that a caller puts together.
-  check: Check? = none,
-}
-
-pub Snapshot is Json, Bytes { is_saved = true }
-
-fn Snapshot.ratios(self) -> Ratios {
-  Ratios { first_numerator: @first_numerator, splices: @splices.items() }
-}
-
-pub fn CableCounter.save(self) -> Snapshot {
-  claim result.first_numerator == @first_numerator and result.denominator == @denominator
-  claim result.position == @position and result.splices.items() == @splices()
-  claim result.check is some(check) and 0 <= check.high < 1 << 32 and 0 <= check.low < 1 << 32
-  claim not is_damaged(result)
-  claim never allocates
-  claim terminates
-
-  var snapshot = @unchecked_snapshot()
-  snapshot.check = check_of(snapshot)
-  snapshot
-}
-
-fn CableCounter.unchecked_snapshot(self) -> Snapshot {
-  Snapshot {
-    first_numerator: @first_numerator,
-    denominator: @denominator,
-    position: @position,
-    splices: @marked,
-  }
-}
-
-// Makes a counter that carries on from a snapshot. It fails if no counter could have saved that
-// one, or if it has a check that its numbers don't match.
-pub fn CableCounter.resume(snapshot: Snapshot) -> CableCounter fails Refusal {
-  claim succeeds == (is_possible(snapshot) and not is_damaged(snapshot))
-  claim (fails :damaged) == (is_possible(snapshot) and is_damaged(snapshot))
-  claim if succeeds {
-    result.unchecked_snapshot() == Snapshot { ..snapshot, check: none }
-  }
-
-  claim if succeeds and snapshot.check is not none { result.save() == snapshot }
-  claim never allocates
-  claim terminates
-
-  Snapshot { first_numerator, denominator, position, splices, check: _ } = snapshot
-  if first_numerator <= 0 { fail :numerator_not_positive }
-  if denominator <= 0 { fail :denominator_not_positive }
-
-  // The total at a splice isn't checked, since a correction can take that out of range.
-  items = splices.items()
-  for i, splice in items {
-    if i > 0 and splice.position <= items[i - 1].position { fail :splices_out_of_order }
-    if narrowed(splice.position) is none { fail :splice_out_of_reach }
-    if splice.numerator <= 0 { fail :numerator_not_positive }
-  }
-
-  if narrowed(position) is none { fail :position_too_large }
-  Walk { stretch, length } = snapshot.ratios().measure(position)
-  total = narrowed(length.floor_div(denominator)) else fail :total_too_large
-
-  // This comes last, since the other refusals say more about what's wrong.
-  if is_damaged(snapshot) { fail :damaged }
-  CableCounter {
-    first_numerator,
-    denominator,
-    position,
-    total,
-    remainder: Int(length.floor_mod(denominator)),
-    stretch,
-    marked: splices,
-  }
-}
-
-fn is_damaged(snapshot: Snapshot) -> Bool {
-  snapshot.check is some(check) and check != check_of(snapshot)
-}
-
-// The part of a counter that a reading changes.
-data Place { position: Int, total: Int, remainder: Int, stretch: Int }
-
-fn CableCounter.place_at(self, wide_position: i128) -> Place fails Refusal {
-  claim (fails :position_too_large) == not is_representable(wide_position)
-  claim (fails :total_too_large)
-    == (is_representable(wide_position) and not is_representable(@total_at(wide_position)))
-  claim succeeds == (is_representable(wide_position) and is_representable(@total_at(wide_position)))
-  claim if succeeds {
-    result.position == wide_position
-      and result.total == @total_at(wide_position)
-      and @has_place(result)
-  }
-
-  position = narrowed(wide_position) else fail :position_too_large
-  walked = @ratios().walk(@stretch, @position, position)
-  proof length_grows(@ratios(), @position, position)
-  owed = walked.length + @remainder
-  prove @length(position) == @total * @denominator + owed
-  prove @total_at(position) == @total + owed.floor_div(@denominator)
-  total = narrowed(@total + owed.floor_div(@denominator)) else fail :total_too_large
-  Place { position, total, remainder: Int(owed.floor_mod(@denominator)), stretch: walked.stretch }
-}
-
-fn CableCounter.metres_to(self, place: Place) -> Int fails Refusal {
-  narrowed(i128(place.total) - @total) else fail :move_too_large
 }
 
 // The smallest Int is left out, as it is from a scaler's results, because it has no opposite.
@@ -403,15 +317,6 @@ pub spec fn CableCounter.can_correct(self, stretch: Int, numerator: Int) -> Bool
     and numerator >= 1
     and is_representable(@corrected_total(stretch, numerator))
     and is_representable(@corrected_total(stretch, numerator) - @total)
-}
-
-pub spec fn is_possible(snapshot: Snapshot) -> Bool {
-  Snapshot { denominator, position, splices, .. } = snapshot
-  denominator > 0
-    and snapshot.ratios().are_valid()
-    and is_representable(position)
-    and is_representable(snapshot.ratios().length_at(position).floor_div(denominator))
-    and every splice in splices.items() { is_representable(splice.position) }
 }
 
 spec fn CableCounter.has_place(self, place: Place) -> Bool {

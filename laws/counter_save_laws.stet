@@ -45,9 +45,15 @@ pub fn a_changed_number_is_refused(cable: CableCounter, number: SavedNumber, val
   if snapshot == cable.save() { return true }
   proof {
     if number is :splice_position(i) | :splice_numerator(i) {
-      splice_change_shows(cable.save(), snapshot, i, cable.splices()[i], splices[i])
+      splice_change_shows(
+        cable.save().numbers(),
+        snapshot.numbers(),
+        i,
+        cable.splices()[i],
+        splices[i],
+      )
     } else {
-      head_change_shows(cable.save(), snapshot)
+      head_change_shows(cable.save().numbers(), snapshot.numbers())
     }
   }
 
