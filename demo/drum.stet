@@ -2,13 +2,13 @@
 import random
 
 // The drum is 4 m across, so a turn is 12.566371 m, and its encoder gives 10,000 pulses a turn.
-// That makes this many pulses exactly this many metres.
-pub const ratio_metres = 12_566_371
-pub const ratio_pulses = 10_000_000_000
+// So each pulse turns its rim by exactly rim_numerator / denominator metres.
+pub const rim_numerator = 12_566_371
+pub const denominator = 10_000_000_000
 
 // Cable goes round further out than the drum's rim, so the same pulses are more metres of it. The
-// armoured type is 50 mm thick, and the thin type 17 mm.
-pub table CableType | ratio_metres: Int {
+// armoured type is 50 mm thick, and the thin type 17 mm. Both share the rim's denominator.
+pub table CableType | numerator: Int {
   armoured          | 12_723_450
   thin              | 12_619_778
 }

@@ -3,7 +3,7 @@ test "a short trip out and back past the start has no drift" {
     Leg { name: "Out", hours: 1, pace: 20, splice: :thin },
     Leg { name: "Back", hours: 1, pace: -32 },
   ]
-  expect sail(legs) == """
+  expect report_on(sail(legs)) == """
     The cable, by a cable counter
     Leg   Ends on      Pulses  Metres
     Out   thin      1,441,871   1,819
