@@ -119,21 +119,21 @@ test "a refused count says that its result is too large" {
   expect message == "the scaled count is too large for 64 bits"
 }
 
-data Checkpoint is Json, Bytes { metres: Int, drum: Scaler }
+data ScaledTotal is Json, Bytes { metres: Int, drum: Scaler }
 
-test "a scaler is written as its three numbers, and checked when it's read" {
+test "a scaler is written as its three numbers, and validated when it's read" {
   text = `{"metres":5,"drum":{"numerator":3,"denominator":8,"remainder":6}}`
-  checkpoint = json.decode<Checkpoint>(text)
-  expect checkpoint.drum.save() == Snapshot { numerator: 3, denominator: 8, remainder: 6 }
-  expect json.encode(checkpoint) == text
-  expect json.try_decode<Checkpoint>(text.replace("6", each("8", "-1"))) is none
-  expect json.try_decode<Checkpoint>(text.replace("8", "0")) is none
+  record = json.decode<ScaledTotal>(text)
+  expect record.drum.save() == Snapshot { numerator: 3, denominator: 8, remainder: 6 }
+  expect json.encode(record) == text
+  expect json.try_decode<ScaledTotal>(text.replace("6", each("8", "-1"))) is none
+  expect json.try_decode<ScaledTotal>(text.replace("8", "0")) is none
 }
 
 test "a refused record says where its scaler is, and what a scaler needs" {
   text = `{"metres":5,"drum":{"numerator":3,"denominator":8,"remainder":8}}`
   var message = "accepted"
-  _ = json.decode<Checkpoint>(text) catch e { message = "{e}" }
+  _ = json.decode<ScaledTotal>(text) catch e { message = "{e}" }
   expect message
     == `"drum": must have a positive denominator, and a remainder that its ratio can leave`
 }
@@ -141,19 +141,19 @@ test "a refused record says where its scaler is, and what a scaler needs" {
 // A round trip would survive a change of format, but what callers have already saved wouldn't.
 test "a scaler's bytes stay the same" {
   saved = codec.from_hex("828258abfd834e4a154e4cad22060805") else panic("it isn't hex")
-  checkpoint = Checkpoint {
+  record = ScaledTotal {
     metres: 5,
     drum: Scaler.resume(Snapshot { numerator: -3, denominator: 8, remainder: 6 }),
   }
 
-  expect bytes.encode(checkpoint) == saved
-  expect bytes.try_decode<Checkpoint>(saved) == checkpoint
+  expect bytes.encode(record) == saved
+  expect bytes.try_decode<ScaledTotal>(saved) == record
 }
 
-// This has a Checkpoint's format, and can hold any numbers.
-data Unchecked is Bytes { metres: Int, drum: Snapshot }
+// This has a ScaledTotal's format, and can hold any numbers.
+data Unvalidated is Bytes { metres: Int, drum: Snapshot }
 
-test "a scaler's bytes are checked when they're read" {
+test "a scaler's bytes are validated when they're read" {
   good = Snapshot { numerator: 3, denominator: 8, remainder: 7 }
   bad = each(
     Snapshot { ..good, remainder: 8 },
@@ -161,8 +161,9 @@ test "a scaler's bytes are checked when they're read" {
     Snapshot { ..good, denominator: 0 },
     Snapshot { ..good, numerator: 2 },
   )
-  expect bytes.try_decode<Checkpoint>(bytes.encode(Unchecked { metres: 5, drum: good })) is not none
-  expect bytes.try_decode<Checkpoint>(bytes.encode(Unchecked { metres: 5, drum: bad })) is none
+  expect bytes.try_decode<ScaledTotal>(bytes.encode(Unvalidated { metres: 5, drum: good }))
+    is not none
+  expect bytes.try_decode<ScaledTotal>(bytes.encode(Unvalidated { metres: 5, drum: bad })) is none
 }
 
 test "a record that has lost one of a scaler's numbers is refused" {
@@ -171,15 +172,15 @@ test "a record that has lost one of a scaler's numbers is refused" {
     `{"numerator":3,"remainder":0}`,
     `{"numerator":3,"denominator":8}`,
   )
-  expect json.try_decode<Checkpoint>(`{"metres":5,"drum":` + drum + `}`) is none
+  expect json.try_decode<ScaledTotal>(`{"metres":5,"drum":` + drum + `}`) is none
 }
 
 test "a scaler in a record reads back" (numerator: Int, denominator: Positive, count: Int) {
   var drum = Scaler.new(numerator, denominator)
   metres = drum.scale(count) catch _ { 0 }
-  checkpoint = Checkpoint { metres, drum }
-  expect json.try_decode<Checkpoint>(json.encode(checkpoint)) == checkpoint
-  expect bytes.try_decode<Checkpoint>(bytes.encode(checkpoint)) == checkpoint
+  record = ScaledTotal { metres, drum }
+  expect json.try_decode<ScaledTotal>(json.encode(record)) == record
+  expect bytes.try_decode<ScaledTotal>(bytes.encode(record)) == record
 }
 
 // The model has no remainder. It keeps every pulse in a big integer, and converts them all at once.

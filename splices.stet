@@ -18,7 +18,7 @@ pub Splices is Equal
 
 internal fn Splices.new() -> Splices { Splices { slots: [blank; max_splices], size: 0 } }
 
-// Copies some splices, unless there are too many. Their numbers aren't checked here.
+// Copies some splices, unless there are too many. Validating their numbers is left to `resume`.
 pub fn Splices.of(items: [Splice]) -> Splices? {
   claim (result is not none) == (items.size <= 100)
   claim if result is some(splices) { splices.items() == items }
