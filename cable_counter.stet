@@ -112,6 +112,9 @@ pub fn CableCounter.splices(self) -> [Splice] {
 }
 
 internal fn CableCounter.ratios(self) -> Ratios {
+  // The code and its claims both use this, so it has a claim of its own.
+  claim result.first_numerator == @first_numerator and result.splices == @splices()
+
   Ratios { first_numerator: @first_numerator, splices: @marked.items() }
 }
 

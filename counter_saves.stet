@@ -48,7 +48,12 @@ pub fn CableCounter.save(self) -> Snapshot {
 pub fn CableCounter.resume(snapshot: Snapshot) -> CableCounter fails Refusal {
   claim succeeds == (is_possible(snapshot) and not is_damaged(snapshot))
   claim (fails :damaged) == (is_possible(snapshot) and is_damaged(snapshot))
-  claim if succeeds { result.numbers() == snapshot.numbers() }
+  claim if succeeds {
+    result.ratios() == snapshot.ratios()
+      and result.denominator == snapshot.denominator
+      and result.position == snapshot.position
+  }
+
   claim if succeeds and snapshot.check is not none { result.save() == snapshot }
   claim never allocates
   claim terminates
@@ -94,7 +99,9 @@ internal fn Snapshot.numbers(self) -> Numbers {
   Numbers { ratios: @ratios(), denominator: @denominator, position: @position }
 }
 
-fn Snapshot.ratios(self) -> Ratios {
+internal fn Snapshot.ratios(self) -> Ratios {
+  claim result.first_numerator == @first_numerator and result.splices == @splices.items()
+
   Ratios { first_numerator: @first_numerator, splices: @splices.items() }
 }
 

@@ -124,7 +124,11 @@ pub fn correction_ahead_moves_nothing(before: CableCounter, stretch: Int, numera
   require before.position <= before.splices()[stretch - 1].position
   claim succeeds and result
 
+  // None of that stretch's pulses has been counted.
+  prove before.ratios().pulses_in(stretch, before.position) == 0
+  prove before.corrected_total(stretch, numerator) == before.total
   var cable = copy before
   moved = cable.correct_stretch(stretch, numerator)
+  proof one_stretch_changes(stretch, before.ratios(), cable.ratios(), before.position)
   moved == 0 and cable.total == before.total and cable.remainder == before.remainder
 }

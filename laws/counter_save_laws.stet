@@ -1,7 +1,7 @@
 // Laws about saving and resuming a cable counter.
 import bytes { Bytes }
 import json { Json }
-import ../cable_counter { CableCounter, Check, Snapshot, Splices }
+import ../cable_counter { CableCounter, Check, Snapshot, Splices, is_possible }
 import ../checksum { head_change_shows, splice_change_shows }
 
 // A counter that's saved and resumed is the same counter.
@@ -44,16 +44,11 @@ pub fn a_changed_number_is_refused(cable: CableCounter, number: SavedNumber, val
   snapshot.splices = Splices.of(splices) else return false
   if snapshot == cable.save() { return true }
   proof {
+    (saved, changed) = (cable.save().numbers(), snapshot.numbers())
     if number is :splice_position(i) | :splice_numerator(i) {
-      splice_change_shows(
-        cable.save().numbers(),
-        snapshot.numbers(),
-        i,
-        cable.splices()[i],
-        splices[i],
-      )
+      splice_change_shows(saved, changed, i, cable.splices()[i], splices[i])
     } else {
-      head_change_shows(cable.save().numbers(), snapshot.numbers())
+      head_change_shows(saved, changed)
     }
   }
 
@@ -67,6 +62,11 @@ pub fn a_changed_check_is_refused(cable: CableCounter, check: Check) -> Bool {
 
   snapshot = Snapshot { ..cable.save(), check }
   if snapshot == cable.save() { return true }
+
+  // The numbers are still the counter's, so there's no other reason to refuse them.
+  prove snapshot.ratios() == cable.ratios()
+  prove cable.total_at(cable.position) == cable.total
+  prove is_possible(snapshot)
   _ = CableCounter.resume(snapshot) catch e { return e is :damaged }
   false
 }
