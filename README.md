@@ -1,57 +1,29 @@
 # scaler
 
-A Stet package that scales counts by an exact ratio, and carries the remainder between calls, so
-that rounding errors never add up. It was written to turn a cable ship's drum pulses into metres,
-and suits any count that arrives in batches. It uses only integers, and a scaler is five words.
-For a cable whose ratio changes along its length, there's also [a counter](#the-cable-counter).
+This Stet package turns counts into whole units by an exact ratio, such as a cable ship's drum
+pulses into metres. Rounding each reading separately would lose a little cable every time. The
+package carries the leftover fraction from each reading to the next, so the total is always what
+you'd get by converting all the pulses at once and rounding down. It uses only integers.
 
-Add it to a program with `stet add DIR cable/scaler`, where DIR is this folder.
+It has two types, and most programs need just one of them.
+- Use [a cable counter](#the-cable-counter) if the ratio changes along the way, as it does on a
+  cable that's spliced from several types. It keeps the position and the total for you, and can
+  correct a ratio afterward. Its ratios have to be positive, and it holds up to 100 splices.
+- Use [a scaler](#the-scaler) if there's one ratio, and you'll keep the total yourself. It's smaller
+  and faster, and suits any count that arrives in batches.
 
-```stet
-import cable/scaler { Scaler }
-import json { Json }
+Add the package to a program with `stet add DIR cable/scaler`, where DIR is this folder. To try
+either example below, save it as that program's src/main.stet, and run `stet run src/main.stet`. The
+comment after each `print` is what it prints.
 
-// The remainder belongs to this total, so save the two in one record.
-data Counter is Json { metres: Int, drum: Scaler }
-
-fn main() {
-  // Each pulse is 3/8 of a metre, and a negative reading is cable that's hauled back.
-  var counter = Counter { metres: 0, drum: Scaler.new(3, 8) }
-  for pulses in [2, 2, 2, -1] { counter.metres += counter.drum.scale(pulses) }
-
-  saved = json.encode(counter)
-  Console.print(saved)  // {"metres":1,"drum":{"numerator":3,"denominator":8,"remainder":7}}
-
-  var resumed = json.decode<Counter>(saved)
-  resumed.metres += resumed.drum.scale(1)
-  Console.print("{resumed.metres} m")  // 2 m
-}
-```
-
-| Call | What it does |
-|-|-|
-| `Scaler.new(numerator, denominator)` | Makes a scaler with nothing carried. The numerator is any Int. It fails with `Invalid` unless the denominator is positive. |
-| `scale(count)` | Takes any Int, and returns how many whole units the total has moved by. It fails with `TooLarge` if that's beyond `max_result`, which is 2^63 - 1, in either direction. |
-| `numerator`, `denominator`, `remainder` | Can be read. `remainder / denominator` of a unit is being carried. |
-| `save()` | Returns those three numbers as a `Snapshot`, for you to store. |
-| `Scaler.resume(snapshot)` | Carries on from one. It fails with `Invalid` if no scaler could have saved it. |
-
-You keep the total. It's rounded toward minus infinity, so a total of -3/8 counts as -1.
-`TooLarge` is only about one call's result. If your total could outgrow an Int, keep it in an i128,
-or the example's `+=` will panic.
-
-To write a scaler or a snapshot as JSON or bytes, put it in a record of your own, as the example
-does. `json.encode` and `bytes.encode` don't take either one by itself.
-
-A snapshot is refused if its ratio can't leave its remainder, as 6/16 can't leave an odd one. It has
-no checksum, so damage that turns it into some other scaler's snapshot isn't noticed. That includes
-passing its JSON through a program that rounds numbers beyond 2^53, as JavaScript does.
+The arithmetic is [proved](#whats-proved) for every input. The exact form of a save and the wording
+of each refusal are among the things that are [only tested](#whats-only-tested).
 
 ## The cable counter
 
-A cable that's spliced from several types has a ratio for each stretch. A `CableCounter` remembers
-where the splices are, so each pulse is worth the right amount whichever way the drum turns. Unlike
-a scaler, it keeps the total too.
+A cable's splices divide it into stretches, and each stretch has its own ratio. A `CableCounter`
+remembers where the splices are, so each pulse is worth the right amount whichever way the drum
+turns. Its position is the pulses paid out, less those hauled back.
 
 ```stet
 import cable/scaler/cable_counter { CableCounter, Snapshot }
@@ -99,25 +71,75 @@ A correction is judged only by the total at the present position. It may leave s
 the cable more than 2^63 - 1 metres from zero, and then a reading that would end there is refused.
 A splice out there is kept, and the counter can still be saved and resumed.
 
-A counter's `Snapshot` is a different type from a scaler's. It has the ratio, the position, the
-splices and a `check`, and `resume` works the total out again. Its numbers are tested by `resume`,
-and not as they're decoded, except that a list of more than 100 splices doesn't decode. To store one
-in some other way, get its splices with `snapshot.splices.items()`, and put them back with
-`Splices.of(items)`. Store its `Check` too, which is two numbers, `high` and `low`.
+A counter has room for all 100 splices inside it, so it and its snapshot each take under 2 KB.
 
-If any one number in a save has changed, to whatever value, or its check has, the save is refused.
-Both halves of a check are below 2^32, so if a counter's own numbers are within 2^53, its JSON
-survives a program that rounds larger ones. The check has limits:
+### Saving a counter
+
+`save` returns a `Snapshot`, which has the ratio, the position, the splices and a checksum, called
+its `check`. Write it as JSON or bytes, as the example does, and give it to `resume` to carry on.
+`resume` validates the numbers, compares them with the check, and works the total out again. If any
+one number in a save has changed, to whatever value, or its check has, the save is refused.
+
 - **A save with no check isn't protected.** It resumes if some counter could have had its numbers.
   That covers saves from before there were checks, and a `Snapshot` that you build without one. To
   protect one, resume it and save it again.
 - **Several changes at once, or a deliberate one, may go unnoticed.** Anyone can remove a check or
   work out a new one. To change a snapshot's numbers on purpose, set its `check` to `none`.
+- **Decoding a save doesn't validate its numbers,** except that a list of more than 100 splices
+  doesn't decode. Bytes with such a list, or that aren't a saved counter at all, are refused with no
+  reason: `bytes.try_decode` just returns none. The same faults in JSON get a reason.
+- **Its JSON survives a program that rounds numbers beyond 2^53,** if the counter's own numbers are
+  within that. Both halves of a check are below 2^32.
+- **You can store the numbers in your own way.** Get the splices with `snapshot.splices.items()`,
+  and put them back with `Splices.of(items)`. Store the `Check` too, which is two numbers, `high`
+  and `low`.
 
-Bytes that aren't a saved counter at all, or that list over 100 splices, are refused with no reason:
-`bytes.try_decode` just returns none. The same faults in JSON get a reason.
+## The scaler
 
-A counter has room for all 100 splices inside it, so it and its snapshot each take under 2 KB.
+A `Scaler` holds one ratio and the fraction that it's carrying, in five words of memory.
+
+```stet
+import cable/scaler { Scaler }
+import json { Json }
+
+// The remainder belongs to this total, so save the two in one record.
+data ScaledTotal is Json { metres: Int, drum: Scaler }
+
+fn main() {
+  // Each pulse is 3/8 of a metre, and a negative reading is cable that's hauled back.
+  var total = ScaledTotal { metres: 0, drum: Scaler.new(3, 8) }
+  for pulses in [2, 2, 2, -1] { total.metres += total.drum.scale(pulses) }
+
+  saved = json.encode(total)
+  Console.print(saved)  // {"metres":1,"drum":{"numerator":3,"denominator":8,"remainder":7}}
+
+  var resumed = json.decode<ScaledTotal>(saved)
+  resumed.metres += resumed.drum.scale(1)
+  Console.print("{resumed.metres} m")  // 2 m
+}
+```
+
+| Call | What it does |
+|-|-|
+| `Scaler.new(numerator, denominator)` | Makes a scaler with nothing carried. The numerator is any Int. It fails with `Invalid` unless the denominator is positive. |
+| `scale(count)` | Takes any Int, and returns how many whole units the total has moved by. It fails with `TooLarge` if that's beyond `max_result`, which is 2^63 - 1, in either direction. |
+| `numerator`, `denominator`, `remainder` | Can be read. `remainder / denominator` of a unit is being carried. |
+| `save()` | Returns those three numbers as a `Snapshot`, for you to store. |
+| `Scaler.resume(snapshot)` | Carries on from one. It fails with `Invalid` if no scaler could have saved it. |
+
+You keep the total. It's rounded toward minus infinity, so a total of -3/8 counts as -1.
+`TooLarge` is only about one call's result. If your total could outgrow an Int, keep it in an i128,
+or the example's `+=` will panic.
+
+### Saving a scaler
+
+A scaler's `Snapshot` is a different type from a counter's. To write a scaler or its snapshot as
+JSON or bytes, put it in a record of your own, as the example does. `json.encode` and `bytes.encode`
+don't take either one by itself.
+
+A snapshot is refused if its ratio can't leave its remainder, as 6/16 can't leave an odd one. It has
+no checksum, so damage that turns it into some other scaler's snapshot isn't noticed. That includes
+passing its JSON through a program that rounds numbers beyond 2^53, as JavaScript does.
 
 ## The demo
 
@@ -133,7 +155,7 @@ rounds each reading down to a millimetre has lost nearly 30 km.
 
     stet build bench/main.stet -o tmp/bench && tmp/bench
 
-`scale` estimates its quotient with a fixed-point copy of the ratio, and checks the estimate
+`scale` estimates its quotient with a fixed-point copy of the ratio, and confirms the estimate
 exactly. Only if that misses does it divide the 128-bit product. On an AMD EPYC a reading takes
 about 2 ns, or 5 ns if the counts are a full 64 bits long. Dividing every time takes 4 to 13 ns.
 
@@ -144,27 +166,6 @@ no splices or with 100.
 
 These hold for every ratio, state and count. The ones about several calls are in laws/.
 "Too large" means beyond 2^63 - 1 in either direction.
-
-### Of a scaler
-- However counts are split among calls, a new scaler's results add up to the accepted counts' sum,
-  converted at once and rounded down.
-- Accepted counts that add up to zero have results that add up to zero, and restore the scaler
-  exactly. If a count is accepted, its opposite is accepted next. (-2^63 has no opposite.)
-- A count is refused exactly when its result is too large. A ratio that's at least 0 and below 1, as
-  a drum's is, refuses no count.
-- With a ratio that isn't negative, paying out never shortens the cable, and hauling back never
-  lengthens it.
-- Two scalers are `==` exactly when their numerators, denominators and remainders are the same.
-- `new` accepts a ratio exactly when its denominator is positive.
-- Resuming what `save` returned gives the same scaler. `resume` accepts a snapshot exactly when its
-  denominator is positive, and some total count would leave its remainder.
-- An `Invalid` names the first check that failed: the denominator, the remainder's range, or whether
-  the ratio can leave that remainder.
-- A scaler reads back the same from JSON or bytes, in a record like the example's. In any record,
-  it's written as the three numbers from `save`, and they're checked as `resume` checks them.
-- `scale` takes its fast path whenever the count times the numerator, and the count times the
-  denominator, are both within 2^62 of zero. On the demo's drum, that's any reading of up to 461
-  million pulses.
 
 ### Of a cable counter
 - The total and what's carried are always the exact length at the present position, in which each
@@ -200,6 +201,27 @@ These hold for every ratio, state and count. The ones about several calls are in
 - Both halves of the check that `save` gives are from 0 to 2^32 - 1.
 - A snapshot reads back the same from JSON or bytes, by itself or in a record with a text beside it.
 
+### Of a scaler
+- However counts are split among calls, a new scaler's results add up to the accepted counts' sum,
+  converted at once and rounded down.
+- Accepted counts that add up to zero have results that add up to zero, and restore the scaler
+  exactly. If a count is accepted, its opposite is accepted next. (-2^63 has no opposite.)
+- A count is refused exactly when its result is too large. A ratio that's at least 0 and below 1, as
+  a drum's is, refuses no count.
+- With a ratio that isn't negative, paying out never shortens the cable, and hauling back never
+  lengthens it.
+- Two scalers are `==` exactly when their numerators, denominators and remainders are the same.
+- `new` accepts a ratio exactly when its denominator is positive.
+- Resuming what `save` returned gives the same scaler. `resume` accepts a snapshot exactly when its
+  denominator is positive, and some total count would leave its remainder.
+- An `Invalid` names the first thing that's wrong: the denominator, the remainder's range, or
+  whether the ratio can leave that remainder.
+- A scaler reads back the same from JSON or bytes, in a record like the example's. In any record,
+  it's written as the three numbers from `save`, and they're validated just as in `resume`.
+- `scale` takes its fast path whenever the count times the numerator, and the count times the
+  denominator, are both within 2^62 of zero. On the demo's drum, that's any reading of up to 461
+  million pulses.
+
 ### Of both
 - A refused call changes nothing.
 - No call in the two tables panics or hangs.
@@ -217,6 +239,8 @@ These hold for every ratio, state and count. The ones about several calls are in
   there being many splices, show only in the benchmark's times.
 
 ## What's only tested
+
+Tests cover each of these, and no proof does.
 
 - The exact JSON and bytes that a scaler is written as, and that a record which lacks one of its
   numbers is refused.
