@@ -263,9 +263,6 @@ proof fn length_from_stretch_start(ratios: Ratios, stretch: Int, position: Int) 
 pub proof fn stretch_has_one_ratio(ratios: Ratios, stretch: Int, a: Int, b: Int) {
   require ratios.are_valid(), ratios.stretch_touches(stretch, a), ratios.stretch_touches(stretch, b)
   claim ratios.length_at(b) - ratios.length_at(a) == (b - a) * ratios.numerator_of(stretch)
-
-  length_from_stretch_start(ratios, stretch, a)
-  length_from_stretch_start(ratios, stretch, b)
 }
 
 // Each pulse is worth at least one part, and at most the largest Int.

@@ -3,7 +3,6 @@
 import ../cable_counter { CableCounter }
 import ../scaler { is_representable }
 import ../stretches { Ratios, later_splices_dont_count, length_grows, one_stretch_changes }
-import ./counter_laws { equal_means_the_same }
 
 // However a counter was made or resumed, a new one comes to it by readings, marks and corrections
 // alone. This is worded without is_possible, so that a slip there can't let an impossible snapshot
@@ -46,8 +45,6 @@ pub fn every_counter_is_reachable(goal: CableCounter) -> Bool {
 
   raise_first_numerator(edit cable, goal)
   creep(edit cable, goal.position)
-  prove cable.save() == goal.save()
-  proof equal_means_the_same(cable, goal)
   cable == goal
 }
 

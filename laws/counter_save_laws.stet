@@ -1,7 +1,7 @@
 // Laws about saving and resuming a cable counter.
 import bytes { Bytes }
 import json { Json }
-import ../cable_counter { CableCounter, Check, Snapshot, Splices, is_possible }
+import ../cable_counter { CableCounter, Check, Snapshot, Splices }
 import ../checksum { head_change_shows, splice_change_shows }
 
 // A counter that's saved and resumed is the same counter.
@@ -66,7 +66,6 @@ pub fn a_changed_check_is_refused(cable: CableCounter, check: Check) -> Bool {
   // The numbers are still the counter's, so there's no other reason to refuse them.
   prove snapshot.ratios() == cable.ratios()
   prove cable.total_at(cable.position) == cable.total
-  prove is_possible(snapshot)
   _ = CableCounter.resume(snapshot) catch e { return e is :damaged }
   false
 }
