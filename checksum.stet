@@ -1,8 +1,7 @@
 // The check that a counter's save carries, which changes whenever any one of its numbers does.
 // Callers have saved these checks, so the way that they're worked out can never change.
 import splitmix
-import ./splices { Splice }
-import ./stretches { Ratios }
+import ./splices { Splice, Splices }
 
 must not panic
 
@@ -14,15 +13,16 @@ const start = splitmix.increment
 // u32, so that a damaged one still decodes, and is then refused as damaged.
 pub data Check { high: Int, low: Int }
 
-// What a check covers, which is all the rest of a save.
-pub data Numbers { ratios: Ratios, denominator: Int, position: Int }
+// What a check covers, which is all the rest of a save. It has Splices and not a Ratios, since only
+// their size is limited. Importers can't assume the claims below without that (slow/publish.sh).
+pub data Numbers { first_numerator: Int, denominator: Int, position: Int, splices: read Splices }
 
 pub fn check_of(numbers: Numbers) -> Check {
-  Numbers { ratios, denominator, position } = numbers
-  head = mixed(mixed(mixed(start, ratios.first_numerator), denominator), position)
+  Numbers { first_numerator, denominator, position, splices } = numbers
+  head = mixed(mixed(mixed(start, first_numerator), denominator), position)
 
   // A sum ignores the splices' order, but only one order can be resumed.
-  sum = u64.wrap(ratios.splices.sum(splice => share_of(splice)) + head)
+  sum = u64.wrap(splices.items().sum(splice => share_of(splice)) + head)
   Check { high: Int(sum >> 32), low: Int(sum & 0xffff_ffff) }
 }
 
@@ -34,16 +34,15 @@ fn mixed(state: u64, number: Int) -> u64 { splitmix.mix(state ^ u64.wrap(number)
 
 // The check changes with any one of the three numbers that come before the splices.
 pub proof fn head_change_shows(a: Numbers, b: Numbers) {
-  require a.ratios.splices == b.ratios.splices
-  require Int(a.ratios.first_numerator != b.ratios.first_numerator)
+  require a.splices.items() == b.splices.items()
+  require Int(a.first_numerator != b.first_numerator)
       + Int(a.denominator != b.denominator)
       + Int(a.position != b.position)
     == 1
   claim check_of(a) != check_of(b)
 
-  (first_a, first_b) =
-    (mixed(start, a.ratios.first_numerator), mixed(start, b.ratios.first_numerator))
-  mixed_differs(start, a.ratios.first_numerator, start, b.ratios.first_numerator)
+  (first_a, first_b) = (mixed(start, a.first_numerator), mixed(start, b.first_numerator))
+  mixed_differs(start, a.first_numerator, start, b.first_numerator)
   mixed_differs(first_a, a.denominator, first_b, b.denominator)
   mixed_differs(
     mixed(first_a, a.denominator),
@@ -55,9 +54,9 @@ pub proof fn head_change_shows(a: Numbers, b: Numbers) {
 
 // It also changes with either number of any one splice.
 pub proof fn splice_change_shows(a: Numbers, b: Numbers, i: Int, was: Splice, now: Splice) {
-  require a.ratios.first_numerator == b.ratios.first_numerator and a.denominator == b.denominator
-  require a.position == b.position and a.ratios.splices.get(i) == was
-  require b.ratios.splices == a.ratios.splices.with_item_at(i, now)
+  require a.first_numerator == b.first_numerator and a.denominator == b.denominator
+  require a.position == b.position and a.splices.items().get(i) == was
+  require b.splices.items() == a.splices.items().with_item_at(i, now)
   require Int(was.position != now.position) + Int(was.numerator != now.numerator) == 1
   claim check_of(a) != check_of(b)
 

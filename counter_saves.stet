@@ -92,11 +92,21 @@ fn is_damaged(snapshot: Snapshot) -> Bool {
 }
 
 fn CableCounter.numbers(self) -> Numbers {
-  Numbers { ratios: @ratios(), denominator: @denominator, position: @position }
+  Numbers {
+    first_numerator: @first_numerator,
+    denominator: @denominator,
+    position: @position,
+    splices: @marked,
+  }
 }
 
 internal fn Snapshot.numbers(self) -> Numbers {
-  Numbers { ratios: @ratios(), denominator: @denominator, position: @position }
+  Numbers {
+    first_numerator: @first_numerator,
+    denominator: @denominator,
+    position: @position,
+    splices: @splices,
+  }
 }
 
 internal fn Snapshot.ratios(self) -> Ratios {
