@@ -8,7 +8,7 @@ None.
 
 ### Of a scaler and a cable counter
 1. However the pulses are split among readings, the total is their exact length, rounded down once.
-   That's toward minus infinity, even below zero. A counter gives each pulse its own stretch's ratio.
+   That's toward minus infinity, even below zero. A counter gives each pulse its stretch's ratio.
 2. Accepted readings that add up to zero give back their metres and restore the state exactly, in
    any order. For a counter that holds across splices, if there's no mark or correction in between.
 3. A reading is refused only if its own result would be too large, or a counter's position or total

@@ -240,7 +240,7 @@ These hold for every ratio, state and count. The ones about several calls are in
 
 ## What's only tested
 
-Tests cover each of these, and no proof does.
+Tests cover each of these, and the proofs cover them only in part, or not at all.
 
 - The exact JSON and bytes that a scaler is written as, and that a record which lacks one of its
   numbers is refused.
